@@ -1,0 +1,33 @@
+// The routes that say who owns each machine, and how exposed it is.
+import json { Json }
+import server/http { Request, Response, SignedIn }
+import server/verbs { Verbs }
+import ./access
+import ./names { MachineName, Name }
+import ./risk { Exposure }
+import ./state { database, Machine }
+
+pub fn add_routes(edit router: http.Router<Text>) { router.write("PUT /machines/:name", describe) }
+
+data MachineView { name: MachineName, owner: Text?, exposure: Exposure }
+MachineView is Json { writes_null = true }
+
+fn view(name: MachineName, machine: Machine) -> MachineView {
+  MachineView { name, owner: machine.owner, exposure: machine.exposure }
+}
+
+data Description is Json { owner: Name, exposure: Exposure }
+
+fn describe(
+  caller: SignedIn<Text>,
+  request: Request,
+  name: MachineName,
+  sent: Description,
+) -> Response {
+  access.permit(caller, :administer)
+  database.write(request, caller, (state, _) => {
+    machine = Machine { owner: sent.owner, exposure: sent.exposure }
+    state.machines.put(name, machine)
+    http.json_of(200, view(name, machine))
+  })
+}
