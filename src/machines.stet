@@ -4,16 +4,41 @@ import server/http { Request, Response, SignedIn }
 import server/verbs { Verbs }
 import ./access
 import ./names { MachineName, Name }
+import ./paging
 import ./risk { Exposure }
 import ./state { database, Machine }
 
-pub fn add_routes(edit router: http.Router<Text>) { router.write("PUT /machines/:name", describe) }
+pub fn add_routes(edit router: http.Router<Text>) {
+  router.read("GET /machines", list)
+  router.read("GET /machines/:name", show)
+  router.write("PUT /machines/:name", describe)
+}
 
 data MachineView { name: MachineName, owner: Text?, exposure: Exposure }
 MachineView is Json { writes_null = true }
 
 fn view(name: MachineName, machine: Machine) -> MachineView {
   MachineView { name, owner: machine.owner, exposure: machine.exposure }
+}
+
+fn list(
+  caller: SignedIn<Text>,
+  request: Request,
+  wanted: paging.Wanted,
+) -> paging.Page<MachineView> {
+  database.read(request, state => {
+    viewer = access.viewer_for(caller)
+    paging.of(state.machines.all().page(wanted.from, wanted.limit, (name, machine) => {
+      if viewer.sees(machine) { some(view(name, machine)) } else { none }
+    }))
+  })
+}
+
+fn show(caller: SignedIn<Text>, request: Request, name: MachineName) -> MachineView {
+  database.read(
+    request,
+    state => view(name, access.machine(state, access.viewer_for(caller), name)),
+  )
 }
 
 data Description is Json { owner: Name, exposure: Exposure }

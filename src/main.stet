@@ -8,10 +8,12 @@ import server/config
 import server/http
 import server/saved_state
 import ./access
+import ./keys
 import ./machines
 import ./state { database }
 
 fn add_routes(edit router: http.Router<Text>) {
+  keys.add_routes(edit router)
   machines.add_routes(edit router)
   router.health("/healthz", () => true)
 }

@@ -19,3 +19,11 @@ pub fn describe(machine: Str, owner: Str, exposure: Str) -> Reply {
     json.object().put("owner", owner).put("exposure", exposure).finish(),
   )
 }
+
+pub fn issue_key(name: Str, role: Str) -> Reply {
+  admin().post("/keys", json.object().put("name", name).put("role", role).finish())
+}
+
+pub fn signed_in(name: Str, role: Str) -> TestClient {
+  as_user(name).with_login(issue_key(name, role))
+}
