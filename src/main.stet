@@ -10,11 +10,13 @@ import server/saved_state
 import ./access
 import ./keys
 import ./machines
+import ./policy
 import ./state { database }
 
 fn add_routes(edit router: http.Router<Text>) {
   keys.add_routes(edit router)
   machines.add_routes(edit router)
+  policy.add_routes(edit router)
   router.health("/healthz", () => true)
 }
 

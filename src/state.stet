@@ -4,7 +4,7 @@ import server/saved_state { Tx }
 import server/store
 import ./access { Role }
 import ./names { MachineName, Name }
-import ./risk { Exposure }
+import ./risk { Exposure, Policy }
 
 pub data Machine { owner: Name?, exposure: Exposure }
 
@@ -16,6 +16,7 @@ pub KeyIndexes is store.Indexes<Text, AccessKey> {
 }
 
 pub type State {
+  pub policy: Policy = risk.default_policy,
   pub keys: store.Table<Text, AccessKey, store.InMemory, KeyIndexes> = store.Table(),
   pub machines: store.Table<MachineName, Machine> = store.Table(),
 }
@@ -33,8 +34,10 @@ pub State is saved_state.Stored {
 
   fn rules(before: State, after: State, edit tx: Tx) {
     // A new table won't compile until it's listed here. Give it a rule, or write `name: _`.
-    State { keys, machines } = after
+    State { policy, keys, machines } = after
     is_admin = access.allows(tx.role, :administer)
+
+    tx.guard_rule("only an admin sets the policy", is_admin or policy == before.policy)
 
     admin_keys = keys.all_changes(before.keys, (_, _, _) => is_admin)
     tx.guard_rule("only an admin issues or revokes a key", admin_keys)
