@@ -21,3 +21,22 @@ pub MachineName is FromText {
   misfit = "must be 1 to 253 letters, digits and . - _ :"
   fn read(text: Str) -> MachineName? { MachineName.of(text.trim_suffix(".").lower_ascii()) }
 }
+
+fn is_word(text: Str) -> Bool {
+  1 <= text.size <= 255 and text.bytes.all(c => c is '!'..='~')
+}
+
+// Case counts here, as it does in some package registries.
+pub type PackageName = Text where is_word(it), "must be 1 to 255 ASCII characters, with no spaces"
+
+// A flaw's public name, such as CVE-2026-1234.
+pub type Vulnerability = distinct Text where is_word(it) and it == it.upper_ascii()
+
+pub Vulnerability is Shown {
+  fn text(self) -> Text { Text(self) }
+}
+
+pub Vulnerability is FromText {
+  misfit = "must be 1 to 255 ASCII characters, with no spaces"
+  fn read(text: Str) -> Vulnerability? { Vulnerability.of(text.upper_ascii()) }
+}
