@@ -11,12 +11,14 @@ import ./access
 import ./keys
 import ./machines
 import ./policy
+import ./reports
 import ./state { database }
 
 fn add_routes(edit router: http.Router<Text>) {
   keys.add_routes(edit router)
   machines.add_routes(edit router)
   policy.add_routes(edit router)
+  reports.add_routes(edit router)
   router.health("/healthz", () => true)
 }
 

@@ -1,6 +1,6 @@
 // Helpers for the tests that run the real server on a simulated network, disk and clock.
 import json
-import server/scenarios { Reply, TestClient, as_user }
+import server/scenarios { Reply, TestClient, as_user, checkpoint }
 import ./main
 
 const admin_token = "a-long-token-for-the-admin"
@@ -26,4 +26,38 @@ pub fn issue_key(name: Str, role: Str) -> Reply {
 
 pub fn signed_in(name: Str, role: Str) -> TestClient {
   as_user(name).with_login(issue_key(name, role))
+}
+
+pub fn now() -> Moment { Moment.from_ms(checkpoint().at) }
+
+pub fn days_ago(days: Int) -> Moment { now() - 24h * days }
+
+// Builds a report from lines of the form "MACHINE PACKAGE [FLAW SEVERITY [FIXED_IN]]". A package of
+// "*" says that the scan covered all of that machine's packages.
+pub fn report(at: Moment, lines: [Str]) -> Text {
+  machines = lines.map(line => {
+    words = line.words().list()
+    [machine, package, ..] = words else panic("a line names a machine and a package")
+    if package == "*" {
+      return "\{\"name\":\"{machine}\",\"all_packages\":true,\"packages\":[]}"
+    }
+
+    var problem = ""
+    if words is [_, _, id, severity, ..] {
+      problem =
+        json.object().put("id", id).put("severity", severity).put("fixed_in", words.get(4)).finish()
+    }
+
+    checked = "\{\"name\":\"{package}\",\"version\":\"1.0\",\"problems\":[{problem}]}"
+    "\{\"name\":\"{machine}\",\"packages\":[{checked}]}"
+  })
+
+  "\{\"scanned_at\":\"{at}\",\"machines\":[{machines.join(",")}]}"
+}
+
+// Submits a new report, and returns its receipt.
+pub fn submit(scanner: TestClient, at: Moment, lines: [Str]) -> Reply {
+  reply = scanner.post("/reports", report(at, lines))
+  expect reply.status() == 201
+  reply
 }

@@ -1,12 +1,18 @@
 // The stored data, and the rules that every change to it has to pass.
 import error
+import json { Json }
 import server/saved_state { Tx }
 import server/store
 import ./access { Role }
-import ./names { MachineName, Name }
+import ./coverage { Coverage }
+import ./finding { Finding }
+import ./names { MachineName, Name, PackageName, Vulnerability }
 import ./risk { Exposure, Policy }
 
 pub data Machine { owner: Name?, exposure: Exposure }
+
+// Until an admin describes a machine that a report names, it gets the shortest deadlines.
+pub const unknown_machine = Machine { owner: none, exposure: :internet }
 
 pub data AccessKey { name: Name, role: Role, hash: Text }
 pub data KeyIndexes { hash: store.Index<Text> }
@@ -15,10 +21,43 @@ pub KeyIndexes is store.Indexes<Text, AccessKey> {
   fn add_keys(edit self, _id: Text, key: AccessKey) { @hash.add_unique(key.hash) }
 }
 
+// The installed version isn't part of the key, so an update that leaves the flaw leaves its age.
+pub data FindingKey { machine: MachineName, package: PackageName, vulnerability: Vulnerability }
+pub FindingKey is Ordered
+
+pub data FindingIndexes { open_on: store.Index<MachineName> }
+
+pub FindingIndexes is store.Indexes<FindingKey, Finding> {
+  fn add_keys(edit self, key: FindingKey, found: Finding) {
+    if found.is_open() { @open_on.add(key.machine) }
+  }
+}
+
+// What one report held, and what it did to the findings.
+pub data Tally {
+  machines: Int = 0,
+  problems: Int = 0,
+  opened: Int = 0,
+  returned: Int = 0,
+  closed: Int = 0,
+}
+
+pub Tally is Json
+
+pub data Receipt { scanner: Text, scanned_at: Moment, received_at: Moment, tally: Tally }
+pub data ReceiptIndexes { received_at: store.Index<Moment> }
+
+pub ReceiptIndexes is store.Indexes<Text, Receipt> {
+  fn add_keys(edit self, _id: Text, receipt: Receipt) { @received_at.add(receipt.received_at) }
+}
+
 pub type State {
   pub policy: Policy = risk.default_policy,
   pub keys: store.Table<Text, AccessKey, store.InMemory, KeyIndexes> = store.Table(),
   pub machines: store.Table<MachineName, Machine> = store.Table(),
+  pub coverage: store.Table<MachineName, Coverage> = store.Table(),
+  pub findings: store.Table<FindingKey, Finding, store.InMemory, FindingIndexes> = store.Table(),
+  pub reports: store.Table<Text, Receipt, store.InMemory, ReceiptIndexes> = store.Table(),
 }
 
 pub State is store.Tables
@@ -34,7 +73,7 @@ pub State is saved_state.Stored {
 
   fn rules(before: State, after: State, edit tx: Tx) {
     // A new table won't compile until it's listed here. Give it a rule, or write `name: _`.
-    State { policy, keys, machines } = after
+    State { policy, keys, machines, coverage: _, findings: _, reports: _ } = after
     is_admin = access.allows(tx.role, :administer)
 
     tx.guard_rule("only an admin sets the policy", is_admin or policy == before.policy)
@@ -42,7 +81,10 @@ pub State is saved_state.Stored {
     admin_keys = keys.all_changes(before.keys, (_, _, _) => is_admin)
     tx.guard_rule("only an admin issues or revokes a key", admin_keys)
 
-    admin_machines = machines.all_changes(before.machines, (_, _, _) => is_admin)
+    admin_machines = machines.all_changes(before.machines, (_, was, now) => {
+      is_admin or (was is none and now == some(unknown_machine))
+    })
+
     tx.guard_rule("only an admin sets a machine's owner or exposure", admin_machines)
   }
 }

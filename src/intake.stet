@@ -1,0 +1,62 @@
+// Matching a scan to the findings that earlier ones left.
+import ./coverage { Coverage }
+import ./finding { Finding }
+import ./names { MachineName }
+import ./scan { MachineScan, Scan }
+import ./state { FindingKey, Receipt, State, Tally, unknown_machine }
+
+// Applies a scan and returns true, unless it has been applied before. `id` is `scan.id()`.
+pub fn receive(edit state: State, id: Str, scan: Scan, scanner: Str, now: Moment) -> Bool {
+  claim result == not (old state).reports.has(id)
+  claim state.reports.has(id)
+  claim result or identical(state, old state)
+
+  if state.reports.has(id) { return false }
+  var tally = Tally {}
+  for scanned in scan.machines { apply(edit state, scan.at, scanned, edit tally) }
+  state.reports.put(id, Receipt { scanner, scanned_at: scan.at, received_at: now, tally })
+  true
+}
+
+fn apply(edit state: State, at: Moment, scanned: MachineScan, edit tally: Tally) {
+  if not state.machines.has(scanned.name) { state.machines.insert(scanned.name, unknown_machine) }
+  var covered = state.coverage.get(scanned.name) else Coverage {}
+  covered.add(at, scanned)
+  record_sightings(edit state, at, scanned, edit tally)
+  close_unseen(edit state, scanned.name, covered, edit tally)
+  state.coverage.put(scanned.name, covered)
+  tally.machines += 1
+}
+
+fn record_sightings(edit state: State, at: Moment, scanned: MachineScan, edit tally: Tally) {
+  for problem in scanned.problems {
+    key = FindingKey {
+      machine: scanned.name,
+      package: problem.package,
+      vulnerability: problem.vulnerability,
+    }
+
+    if state.findings.get(key) is some(known) {
+      seen = known.seen(at, problem.sighting, state.policy.return_period())
+      if seen.is_open() and not known.is_open() { tally.returned += 1 }
+      state.findings.put(key, seen)
+    } else {
+      tally.opened += 1
+      state.findings.put(key, Finding(at, problem.sighting))
+    }
+
+    tally.problems += 1
+  }
+}
+
+fn close_unseen(edit state: State, machine: MachineName, covered: Coverage, edit tally: Tally) {
+  for key in state.findings.all_with_key(it => it.open_on, machine).keys() {
+    at = covered.checked_at(key.package)
+      else panic("a scan covers every place where it sees a flaw")
+    known = state.findings.get(key) else panic("an index has only stored rows")
+    checked = known.checked(at)
+    if checked.is_open() { continue }
+    tally.closed += 1
+    state.findings.put(key, checked)
+  }
+}
