@@ -5,8 +5,9 @@ import json { Json }
 import server/auth
 import server/config
 import server/http { SignedIn }
+import ./finding { Finding }
 import ./names { MachineName }
-import ./state { database, Machine, State }
+import ./state { database, FindingKey, Machine, State }
 
 // The server library knows a role by its number. No role includes another.
 pub table Role | number: Int {
@@ -72,4 +73,9 @@ pub fn machine(state: State, viewer: Viewer, name: MachineName) -> Machine {
   found = error.found(state.machines.get(name))
   if not viewer.sees(found) { fail error.not_found() }
   found
+}
+
+pub fn finding(state: State, viewer: Viewer, id: Str) -> (FindingKey, Finding, Machine) {
+  (key, found) = error.found(state.findings.find(it => it.id, id))
+  (key, found, machine(state, viewer, key.0))
 }

@@ -1,6 +1,6 @@
 // The life of one flaw in one package on one machine. Every time here is when a scan was made, and
 // not when its report arrived, so a scan may be older than what the finding already knows.
-import ./risk { Severity }
+import ./risk { Exposure, Risk, Severity }
 import ./versions { Version }
 
 // What a scan says about a flaw.
@@ -39,6 +39,10 @@ pub fn Finding.new(at: Moment, sighting: Sighting) -> Finding {
 }
 
 pub fn Finding.is_open(self) -> Bool { @closed_at is none }
+
+pub fn Finding.risk(self, exposure: Exposure) -> Risk {
+  Risk { severity: @latest.severity, exposure }
+}
 
 // Returns the finding once a scan made at `at` has seen the flaw.
 pub fn Finding.seen(self, at: Moment, sighting: Sighting, return_period: Duration) -> Finding {

@@ -30,11 +30,7 @@ fn apply(edit state: State, at: Moment, scanned: MachineScan, edit tally: Tally)
 
 fn record_sightings(edit state: State, at: Moment, scanned: MachineScan, edit tally: Tally) {
   for problem in scanned.problems {
-    key = FindingKey {
-      machine: scanned.name,
-      package: problem.package,
-      vulnerability: problem.vulnerability,
-    }
+    key: FindingKey = (scanned.name, problem.package, problem.vulnerability)
 
     if state.findings.get(key) is some(known) {
       seen = known.seen(at, problem.sighting, state.policy.return_period())
@@ -51,8 +47,8 @@ fn record_sightings(edit state: State, at: Moment, scanned: MachineScan, edit ta
 
 fn close_unseen(edit state: State, machine: MachineName, covered: Coverage, edit tally: Tally) {
   for key in state.findings.all_with_key(it => it.open_on, machine).keys() {
-    at = covered.checked_at(key.package)
-      else panic("a scan covers every place where it sees a flaw")
+    (_, package, _) = key
+    at = covered.checked_at(package) else panic("a scan covers every place where it sees a flaw")
     known = state.findings.get(key) else panic("an index has only stored rows")
     checked = known.checked(at)
     if checked.is_open() { continue }

@@ -8,6 +8,7 @@ import server/config
 import server/http
 import server/saved_state
 import ./access
+import ./findings
 import ./keys
 import ./machines
 import ./policy
@@ -19,6 +20,7 @@ fn add_routes(edit router: http.Router<Text>) {
   machines.add_routes(edit router)
   policy.add_routes(edit router)
   reports.add_routes(edit router)
+  findings.add_routes(edit router)
   router.health("/healthz", () => true)
 }
 

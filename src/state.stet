@@ -1,6 +1,8 @@
 // The stored data, and the rules that every change to it has to pass.
+import codec
 import error
 import json { Json }
+import sha256
 import server/saved_state { Tx }
 import server/store
 import ./access { Role }
@@ -8,6 +10,7 @@ import ./coverage { Coverage }
 import ./finding { Finding }
 import ./names { MachineName, Name, PackageName, Vulnerability }
 import ./risk { Exposure, Policy }
+import ./standing { Standing }
 
 pub data Machine { owner: Name?, exposure: Exposure }
 
@@ -22,14 +25,20 @@ pub KeyIndexes is store.Indexes<Text, AccessKey> {
 }
 
 // The installed version isn't part of the key, so an update that leaves the flaw leaves its age.
-pub data FindingKey { machine: MachineName, package: PackageName, vulnerability: Vulnerability }
-pub FindingKey is Ordered
+pub type FindingKey = (MachineName, PackageName, Vulnerability)
 
-pub data FindingIndexes { open_on: store.Index<MachineName> }
+// The finding's name in URLs. No part of a key has a space, so each key hashes a different text.
+pub fn finding_id(key: FindingKey) -> Text {
+  (machine, package, vulnerability) = key
+  codec.hex(sha256.sha256("{machine} {package} {vulnerability}")[..16])
+}
+
+pub data FindingIndexes { id: store.Index<Text>, open_on: store.Index<MachineName> }
 
 pub FindingIndexes is store.Indexes<FindingKey, Finding> {
   fn add_keys(edit self, key: FindingKey, found: Finding) {
-    if found.is_open() { @open_on.add(key.machine) }
+    @id.add_unique(finding_id(key))
+    if found.is_open() { @open_on.add(key.0) }
   }
 }
 
@@ -63,6 +72,14 @@ pub type State {
 pub State is store.Tables
 
 pub const database = saved_state.Database<State>.new()
+
+pub fn State.machine_of(self, key: FindingKey) -> Machine {
+  @machines.get(key.0) else panic("a report adds each machine that it names")
+}
+
+pub fn State.standing(self, found: Finding, machine: Machine, now: Moment) -> Standing {
+  standing.of(found, machine.exposure, @policy, now)
+}
 
 pub State is saved_state.Stored {
   // A key may be revoked while a request that used it is still running.

@@ -1,0 +1,109 @@
+// The routes that show findings.
+import json { Json }
+import server/http { Request, SignedIn }
+import server/verbs { Verbs }
+import ./access
+import ./finding { Finding }
+import ./names { MachineName, Name, PackageName, Vulnerability }
+import ./paging { PageSize }
+import ./risk { Exposure, Severity }
+import ./standing { Status }
+import ./state { database, FindingKey, Machine, State, finding_id }
+
+pub fn add_routes(edit router: http.Router<Text>) {
+  router.read("GET /findings", list)
+  router.read("GET /findings/:id", show)
+}
+
+pub data FindingView {
+  id: Text,
+  machine: MachineName,
+  package: Text,
+  vulnerability: Vulnerability,
+  owner: Text?,
+  exposure: Exposure,
+  severity: Severity,
+  installed: Text,
+  fixed_in: Text?,
+  status: Status,
+  deadline: Moment,
+  first_seen: Moment,
+  last_seen: Moment,
+  closed_at: Moment?,
+  returns: Int,
+}
+
+pub FindingView is Json { writes_null = true }
+
+pub fn view(
+  state: State,
+  key: FindingKey,
+  found: Finding,
+  machine: Machine,
+  now: Moment,
+) -> FindingView {
+  (name, package, vulnerability) = key
+  stands = state.standing(found, machine, now)
+  FindingView {
+    id: finding_id(key),
+    machine: name,
+    package,
+    vulnerability,
+    owner: machine.owner,
+    exposure: machine.exposure,
+    severity: found.latest.severity,
+    installed: found.latest.installed,
+    fixed_in: found.latest.fixed_in,
+    status: stands.status,
+    deadline: stands.deadline,
+    first_seen: found.first_seen,
+    last_seen: found.last_seen,
+    closed_at: found.closed_at,
+    returns: found.returns,
+  }
+}
+
+data Search is http.Query {
+  machine: MachineName?,
+  owner: Name?,
+  package: PackageName?,
+  vulnerability: Vulnerability?,
+  severity: Severity?,
+  status: Status?,
+  from: Text = "",
+  limit: PageSize = 100,
+}
+
+fn list(caller: SignedIn<Text>, request: Request, search: Search) -> paging.Page<FindingView> {
+  now = Clock.now()
+  database.read(request, state => {
+    viewer = access.viewer_for(caller)
+    rows = if search.machine is some(name) {
+      state.findings.all().under(name)
+    } else {
+      state.findings.all()
+    }
+
+    paging.of(rows.page(search.from, search.limit, (key, found) => {
+      (_, package, vulnerability) = key
+      machine = state.machine_of(key)
+      is_wanted = viewer.sees(machine)
+        and matches(search.owner, machine.owner)
+        and matches(search.package, package)
+        and matches(search.vulnerability, vulnerability)
+        and matches(search.severity, found.latest.severity)
+        and matches(search.status, state.standing(found, machine, now).status)
+      if is_wanted { some(view(state, key, found, machine, now)) } else { none }
+    }))
+  })
+}
+
+fn matches<T: Equal + Copy>(filter: T?, value: T?) -> Bool { filter is none or filter == value }
+
+fn show(caller: SignedIn<Text>, request: Request, id: Str) -> FindingView {
+  now = Clock.now()
+  database.read(request, state => {
+    (key, found, machine) = access.finding(state, access.viewer_for(caller), id)
+    view(state, key, found, machine, now)
+  })
+}
