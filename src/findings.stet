@@ -15,6 +15,14 @@ pub fn add_routes(edit router: http.Router<Text>) {
   router.read("GET /findings/:id", show)
 }
 
+pub data ExceptionView {
+  approver: Text,
+  reason: Text,
+  granted_at: Moment,
+  expires_at: Moment,
+  in_effect: Bool,
+}
+
 pub data FindingView {
   id: Text,
   machine: MachineName,
@@ -31,6 +39,7 @@ pub data FindingView {
   last_seen: Moment,
   closed_at: Moment?,
   returns: Int,
+  exception: ExceptionView?,
 }
 
 pub FindingView is Json { writes_null = true }
@@ -43,7 +52,7 @@ pub fn view(
   now: Moment,
 ) -> FindingView {
   (name, package, vulnerability) = key
-  stands = state.standing(found, machine, now)
+  stands = state.standing(key, found, machine, now)
   FindingView {
     id: finding_id(key),
     machine: name,
@@ -60,6 +69,13 @@ pub fn view(
     last_seen: found.last_seen,
     closed_at: found.closed_at,
     returns: found.returns,
+    exception: state.exceptions.get(key).map(granted => ExceptionView {
+      approver: granted.approver,
+      reason: granted.reason,
+      granted_at: granted.granted_at,
+      expires_at: granted.expires_at,
+      in_effect: stands.status is :excepted,
+    }),
   }
 }
 
@@ -92,7 +108,7 @@ fn list(caller: SignedIn<Text>, request: Request, search: Search) -> paging.Page
         and matches(search.package, package)
         and matches(search.vulnerability, vulnerability)
         and matches(search.severity, found.latest.severity)
-        and matches(search.status, state.standing(found, machine, now).status)
+        and matches(search.status, state.standing(key, found, machine, now).status)
       if is_wanted { some(view(state, key, found, machine, now)) } else { none }
     }))
   })

@@ -8,6 +8,7 @@ import server/config
 import server/http
 import server/saved_state
 import ./access
+import ./exceptions
 import ./findings
 import ./keys
 import ./machines
@@ -21,6 +22,7 @@ fn add_routes(edit router: http.Router<Text>) {
   policy.add_routes(edit router)
   reports.add_routes(edit router)
   findings.add_routes(edit router)
+  exceptions.add_routes(edit router)
   router.health("/healthz", () => true)
 }
 

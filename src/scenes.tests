@@ -61,3 +61,14 @@ pub fn submit(scanner: TestClient, at: Moment, lines: [Str]) -> Reply {
   expect reply.status() == 201
   reply
 }
+
+// The path of the first finding that matches a query.
+pub fn first_finding(query: Str) -> Text {
+  "/findings/{admin().get("/findings?{query}").text_at("items.0.id")}"
+}
+
+pub fn except_until(client: TestClient, finding: Str, expires_at: Moment) -> Reply {
+  grant =
+    json.object().put("reason", "The vendor's fix breaks billing.").put("expires_at", expires_at)
+  client.put("{finding}/exception", grant.finish())
+}

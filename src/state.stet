@@ -10,7 +10,7 @@ import ./coverage { Coverage }
 import ./finding { Finding }
 import ./names { MachineName, Name, PackageName, Vulnerability }
 import ./risk { Exposure, Policy }
-import ./standing { Standing }
+import ./standing { Exception, Standing }
 
 pub data Machine { owner: Name?, exposure: Exposure }
 
@@ -66,6 +66,7 @@ pub type State {
   pub machines: store.Table<MachineName, Machine> = store.Table(),
   pub coverage: store.Table<MachineName, Coverage> = store.Table(),
   pub findings: store.Table<FindingKey, Finding, store.InMemory, FindingIndexes> = store.Table(),
+  pub exceptions: store.Table<FindingKey, Exception> = store.Table(),
   pub reports: store.Table<Text, Receipt, store.InMemory, ReceiptIndexes> = store.Table(),
 }
 
@@ -77,8 +78,14 @@ pub fn State.machine_of(self, key: FindingKey) -> Machine {
   @machines.get(key.0) else panic("a report adds each machine that it names")
 }
 
-pub fn State.standing(self, found: Finding, machine: Machine, now: Moment) -> Standing {
-  standing.of(found, machine.exposure, @policy, now)
+pub fn State.standing(
+  self,
+  key: FindingKey,
+  found: Finding,
+  machine: Machine,
+  now: Moment,
+) -> Standing {
+  standing.of(found, machine.exposure, @exceptions.get(key), @policy, now)
 }
 
 pub State is saved_state.Stored {
@@ -90,7 +97,7 @@ pub State is saved_state.Stored {
 
   fn rules(before: State, after: State, edit tx: Tx) {
     // A new table won't compile until it's listed here. Give it a rule, or write `name: _`.
-    State { policy, keys, machines, coverage: _, findings: _, reports: _ } = after
+    State { policy, keys, machines, coverage: _, findings: _, exceptions, reports: _ } = after
     is_admin = access.allows(tx.role, :administer)
 
     tx.guard_rule("only an admin sets the policy", is_admin or policy == before.policy)
@@ -103,5 +110,13 @@ pub State is saved_state.Stored {
     })
 
     tx.guard_rule("only an admin sets a machine's owner or exposure", admin_machines)
+
+    approved = exceptions.all_changes(before.exceptions, (_, _, now) => {
+      access.allows(tx.role, :grant_exceptions)
+        and (now is not some(granted)
+          or standing.is_allowed_expiry(granted.expires_at, policy, tx.now))
+    })
+
+    tx.guard_rule("only an approver changes an exception, and it expires in time", approved)
   }
 }
