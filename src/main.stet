@@ -12,6 +12,7 @@ import ./exceptions
 import ./findings
 import ./keys
 import ./machines
+import ./overdue
 import ./policy
 import ./reports
 import ./state { database }
@@ -23,6 +24,7 @@ fn add_routes(edit router: http.Router<Text>) {
   reports.add_routes(edit router)
   findings.add_routes(edit router)
   exceptions.add_routes(edit router)
+  overdue.add_routes(edit router)
   router.health("/healthz", () => true)
 }
 
