@@ -5,6 +5,7 @@ import server/http { Request, Response, SignedIn }
 import server/verbs { Verbs }
 import ./access
 import ./findings
+import ./history { Event, Granted, Source }
 import ./standing { Exception, Reason }
 import ./state { database }
 
@@ -34,16 +35,26 @@ fn grant(caller: SignedIn<Text>, request: Request, id: Str, sent: Grant) -> Resp
       accepted: found.risk(machine.exposure),
     })
 
+    change =
+      history.Change.exception_granted(Granted { reason: sent.reason, expires_at: sent.expires_at })
+    history.add(edit state.events, id, Event {
+      at: tx.now,
+      source: Source { by: tx.user_id },
+      change,
+    })
+
     http.json_of(200, findings.view(state, key, found, machine, tx.now))
   })
 }
 
 fn revoke(caller: SignedIn<Text>, request: Request, id: Str) -> Response {
   access.permit(caller, :grant_exceptions)
-  database.write(request, caller, (state, _) => {
+  database.write(request, caller, (state, tx) => {
     (key, _, _) = access.finding(state, access.viewer_for(caller), id)
     if not state.exceptions.has(key) { fail error.not_found("the finding has no exception") }
     state.exceptions.remove(key)
+    event = Event { at: tx.now, source: Source { by: tx.user_id }, change: :exception_revoked }
+    history.add(edit state.events, id, event)
     http.empty(204)
   })
 }

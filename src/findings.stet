@@ -4,6 +4,7 @@ import server/http { Request, SignedIn }
 import server/verbs { Verbs }
 import ./access
 import ./finding { Finding }
+import ./history { Change }
 import ./names { MachineName, Name, PackageName, Vulnerability }
 import ./paging { PageSize }
 import ./risk { Exposure, Severity }
@@ -13,6 +14,7 @@ import ./state { database, FindingKey, Machine, State, finding_id }
 pub fn add_routes(edit router: http.Router<Text>) {
   router.read("GET /findings", list)
   router.read("GET /findings/:id", show)
+  router.read("GET /findings/:id/history", show_history)
 }
 
 pub data ExceptionView {
@@ -121,5 +123,26 @@ fn show(caller: SignedIn<Text>, request: Request, id: Str) -> FindingView {
   database.read(request, state => {
     (key, found, machine) = access.finding(state, access.viewer_for(caller), id)
     view(state, key, found, machine, now)
+  })
+}
+
+data EventView is Json { at: Moment, by: Text, report: Text?, change: Change }
+
+fn show_history(
+  caller: SignedIn<Text>,
+  request: Request,
+  id: Str,
+  wanted: paging.Wanted,
+) -> paging.Page<EventView> {
+  database.read(request, state => {
+    _ = access.finding(state, access.viewer_for(caller), id)
+    paging.of(state.events.all().under(id).page(wanted.from, wanted.limit, (_, event) => {
+      EventView {
+        at: event.at,
+        by: event.source.by,
+        report: event.source.report,
+        change: event.change,
+      }
+    }))
   })
 }

@@ -8,6 +8,7 @@ import server/store
 import ./access { Role }
 import ./coverage { Coverage }
 import ./finding { Finding }
+import ./history
 import ./names { MachineName, Name, PackageName, Vulnerability }
 import ./risk { Exposure, Policy }
 import ./standing { Exception, Standing }
@@ -67,6 +68,7 @@ pub type State {
   pub coverage: store.Table<MachineName, Coverage> = store.Table(),
   pub findings: store.Table<FindingKey, Finding, store.InMemory, FindingIndexes> = store.Table(),
   pub exceptions: store.Table<FindingKey, Exception> = store.Table(),
+  pub events: history.Events = store.Table(),
   pub reports: store.Table<Text, Receipt, store.InMemory, ReceiptIndexes> = store.Table(),
 }
 
@@ -97,7 +99,8 @@ pub State is saved_state.Stored {
 
   fn rules(before: State, after: State, edit tx: Tx) {
     // A new table won't compile until it's listed here. Give it a rule, or write `name: _`.
-    State { policy, keys, machines, coverage: _, findings: _, exceptions, reports: _ } = after
+    State { policy, keys, machines, coverage: _, findings: _, exceptions, events, reports: _ } =
+      after
     is_admin = access.allows(tx.role, :administer)
 
     tx.guard_rule("only an admin sets the policy", is_admin or policy == before.policy)
@@ -118,5 +121,7 @@ pub State is saved_state.Stored {
     })
 
     tx.guard_rule("only an approver changes an exception, and it expires in time", approved)
+
+    tx.guard_rule("history is never rewritten", events.all_old_rows(before.events, _ => false))
   }
 }
