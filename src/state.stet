@@ -97,10 +97,10 @@ pub State is saved_state.Stored {
     if @keys.find(it => it.hash, hash) is none { fail error.new(401, code: "key_revoked") }
   }
 
+  // These run after every change, whichever route made it. If one is broken, nothing is saved.
   fn rules(before: State, after: State, edit tx: Tx) {
     // A new table won't compile until it's listed here. Give it a rule, or write `name: _`.
-    State { policy, keys, machines, coverage: _, findings: _, exceptions, events, reports: _ } =
-      after
+    State { policy, keys, machines, coverage, findings, exceptions, events, reports } = after
     is_admin = access.allows(tx.role, :administer)
 
     tx.guard_rule("only an admin sets the policy", is_admin or policy == before.policy)
@@ -114,6 +114,30 @@ pub State is saved_state.Stored {
 
     tx.guard_rule("only an admin sets a machine's owner or exposure", admin_machines)
 
+    is_new_report =
+      access.allows(tx.role, :submit_reports) and reports.size() > before.reports.size()
+    by_report = findings.all_changes(before.findings, (_, _, _) => is_new_report)
+      and coverage.all_changes(before.coverage, (_, _, _) => is_new_report)
+    tx.guard_rule("only a scanner's new report changes findings", by_report)
+
+    // A Finding's own type says that it closed after its last sighting.
+    closed_by_scan = findings.all_changes(before.findings, ((machine, package, _), was, now) => {
+      found = now else return false
+      found.closed_at is none
+        or found.closed_at == was?.closed_at
+        or coverage.read(machine, covered => covered.checked_at(package) == found.closed_at) == true
+    })
+
+    tx.guard_rule("a finding ends only by a later scan of its place", closed_by_scan)
+
+    keeps_age = findings.all_changes(before.findings, (_, was, now) => {
+      (some(known), some(found)) = (was, now) else return true
+      found.first_seen <= known.first_seen
+        or (known.closed_at is some(closed) and found.first_seen - closed > policy.return_period())
+    })
+
+    tx.guard_rule("a finding keeps its age unless it was gone for the whole period", keeps_age)
+
     approved = exceptions.all_changes(before.exceptions, (_, _, now) => {
       access.allows(tx.role, :grant_exceptions)
         and (now is not some(granted)
@@ -122,6 +146,8 @@ pub State is saved_state.Stored {
 
     tx.guard_rule("only an approver changes an exception, and it expires in time", approved)
 
-    tx.guard_rule("history is never rewritten", events.all_old_rows(before.events, _ => false))
+    is_fixed = events.all_old_rows(before.events, _ => false)
+      and reports.all_old_rows(before.reports, _ => false)
+    tx.guard_rule("history and receipts are never rewritten", is_fixed)
   }
 }

@@ -1,0 +1,114 @@
+// These tests break each rule in `State.rules` on purpose. The routes never do, so nothing else
+// would notice if a rule were weakened or removed.
+import ./finding { Sighting }
+import ./history { Event, Source }
+
+const web = MachineName("web")
+const flaw: FindingKey = (web, "ssl", Vulnerability("CVE-1"))
+const high = Sighting { severity: :high, installed: "1.0", fixed_in: none }
+
+fn on_day(number: Int) -> Moment { Moment.epoch() + 24h * number }
+
+fn add_report(edit state: State, id: Str) {
+  state.reports.put(id, Receipt {
+    scanner: "s",
+    scanned_at: on_day(0),
+    received_at: on_day(0),
+    tally: Tally {},
+  })
+}
+
+// A State with one finding.
+fn with_finding(found: Finding = Finding(on_day(0), high)) -> State {
+  var state = State {}
+  state.machines.put(web, unknown_machine)
+  state.findings.put(flaw, found)
+  state.events.put(("f", 0), Event { at: on_day(0), source: Source { by: "s" }, change: :closed })
+  add_report(edit state, "first")
+  state
+}
+
+// The roles that the rules let make this edit, on day 100.
+fn allowed(before: State, make_edit: fn(edit State)) -> List<Role> {
+  var after = copy before
+  make_edit(edit after)
+  Role.all.filter(role => {
+    var tx = saved_state.fake_tx("someone", on_day(100), role.number)
+    saved_state.run_rules(before, after, edit tx)
+    tx.broken_rule is none
+  })
+}
+
+fn allowed_in_report(before: State, make_edit: fn(edit State)) -> Bool {
+  roles = allowed(before, state => {
+    add_report(edit state, "second")
+    make_edit(edit state)
+  })
+
+  roles == [:scanner]
+}
+
+test "only an admin changes the policy, keys and machines" {
+  expect allowed(State {}, state => { state.policy.return_days = 1 }) == [:admin]
+  expect allowed(State {}, state => state.keys.put("k", AccessKey {
+    name: "a",
+    role: :owner,
+    hash: "h",
+  })) == [:admin]
+
+  isolated = Machine { owner: none, exposure: :isolated }
+  expect allowed(State {}, state => state.machines.put(web, isolated)) == [:admin]
+  expect allowed(with_finding(), state => state.machines.put(web, isolated)) == [:admin]
+}
+
+test "only a scanner's new report changes findings" {
+  seen_again = Finding { ..Finding(on_day(0), high), last_seen: on_day(1) }
+  expect allowed_in_report(with_finding(), state => state.findings.put(flaw, seen_again))
+  expect allowed(with_finding(), state => state.findings.put(flaw, seen_again)).is_empty()
+  expect allowed(with_finding(), state => state.coverage.put(web, Coverage {})).is_empty()
+}
+
+fn close_after_scan_of(edit state: State, package: Str, day: Int) {
+  state.findings.put(flaw, Finding(on_day(0), high).checked(on_day(5)))
+  state.coverage.put(web, Coverage {
+    packages: Map.of_pairs([(PackageName(package), on_day(day))]),
+  })
+}
+
+test "a finding ends only by a later scan of its place" {
+  expect allowed_in_report(with_finding(), state => close_after_scan_of(edit state, "ssl", 5))
+  expect not allowed_in_report(with_finding(), state => close_after_scan_of(edit state, "ssl", 0))
+  expect not allowed_in_report(with_finding(), state => close_after_scan_of(edit state, "zip", 5))
+  expect not allowed_in_report(with_finding(), state => state.findings.remove(flaw))
+}
+
+test "a finding keeps its age unless it was gone for the whole period" {
+  closed = with_finding(Finding(on_day(0), high).checked(on_day(5)))
+  expect allowed_in_report(closed, state => state.findings.put(flaw, Finding(on_day(36), high)))
+  expect not allowed_in_report(closed, state => state.findings.put(flaw, Finding(on_day(35), high)))
+  expect not allowed_in_report(
+    with_finding(),
+    state => state.findings.put(flaw, Finding(on_day(99), high)),
+  )
+}
+
+fn except_until(edit state: State, day: Int) {
+  accepted = risk.Risk { severity: :high, exposure: :internet }
+  state.exceptions.put(flaw, Exception {
+    approver: "a",
+    reason: "r",
+    granted_at: on_day(100),
+    expires_at: on_day(day),
+    accepted,
+  })
+}
+
+test "only an approver changes an exception, and it expires in time" {
+  expect allowed(with_finding(), state => except_until(edit state, 190)) == [:approver]
+  expect allowed(with_finding(), state => except_until(edit state, 191)).is_empty()
+}
+
+test "history and receipts are never rewritten" {
+  expect allowed(with_finding(), state => state.events.remove(("f", 0))).is_empty()
+  expect allowed(with_finding(), state => state.reports.remove("first")).is_empty()
+}
