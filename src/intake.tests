@@ -1,0 +1,116 @@
+// These compare the matching with a model that keeps every report, and works each finding out
+// afresh from the spec's words.
+import server/saved_state
+import ./access { Role }
+import ./names { Vulnerability }
+import ./risk { Severity }
+import ./scan { SentMachine, SentPackage, SentProblem, SentReport }
+
+type Two = Int where 0 <= it < 2
+type Day = Int where 0 <= it < 12
+const return_days = 2
+
+// One package on one machine, with the flaws that were seen in it.
+data Line { machine: Two, package: Two, all_packages: Bool, flaws: List<(Two, Severity)> }
+data Drawn { day: Day, lines: (Line, Line?) }
+
+fn Drawn.all_lines(self) -> List<Line> {
+  if @lines.1 is some(second) { [@lines.0, second] } else { [@lines.0] }
+}
+
+fn on_day(day: Int) -> Moment { Moment.epoch() + 24h * day }
+
+fn key_of(machine: Two, package: Two, flaw: Two) -> FindingKey {
+  (MachineName("m{machine}"), "p{package}", Vulnerability("CVE-{flaw}"))
+}
+
+fn scan_of(drawn: Drawn) -> Scan {
+  machines = drawn.all_lines().map(line => {
+    problems = line.flaws.map(((flaw, severity)) => SentProblem {
+      id: Vulnerability("CVE-{flaw}"),
+      severity,
+      fixed_in: none,
+    })
+
+    package = SentPackage { name: "p{line.package}", version: "1.{drawn.day}", problems }
+    SentMachine {
+      name: MachineName("m{line.machine}"),
+      all_packages: line.all_packages,
+      packages: [package],
+    }
+  })
+
+  Scan.of(SentReport { scanned_at: on_day(drawn.day), machines })
+}
+
+// Receives each report, and expects the store's rules to allow it.
+fn receive_all(edit state: State, reports: [Drawn]) {
+  state.policy.return_days = return_days
+  for drawn in reports {
+    (before, sent) = (copy state, scan_of(drawn))
+    _ = receive(edit state, sent.id(), sent, "scanner", on_day(20))
+    var tx = saved_state.fake_tx("scanner", on_day(20), Role.scanner.number)
+    saved_state.run_rules(before, state, edit tx)
+    expect tx.broken_rule is none
+  }
+}
+
+data Expected { severity: Severity, first_day: Int, last_day: Int, closed_day: Int? }
+
+fn model(reports: [Drawn], machine: Two, package: Two, flaw: Two) -> Expected? {
+  var expected: Expected? = none
+  for day in 0..12 {
+    lines = reports
+      .filter(drawn => drawn.day == day)
+      .flat_map(drawn => drawn.all_lines())
+      .filter(line => line.machine == machine)
+    here = lines.filter(line => line.package == package)
+    seen = here.flat_map(line => line.flaws).filter(((id, _)) => id == flaw)
+    if seen.max_by(((_, severity)) => Int(severity)) is some((_, severity)) {
+      var first_day = day
+      if expected is some(known) and day - (known.closed_day else day) <= return_days {
+        first_day = known.first_day
+      }
+
+      expected = Expected { severity, first_day, last_day: day, closed_day: none }
+    } else if not here.is_empty() or lines.any(line => line.all_packages) {
+      if edit expected is some(known) and known.closed_day is none { known.closed_day = day }
+    }
+  }
+
+  expected
+}
+
+const places: List<(Two, Two, Two)> = List.filled_by(8, n => (n / 4, n / 2 % 2, n % 2))
+
+test "reports in order give the model's ages and closing times" (reports: List<Drawn>) {
+  var state = State {}
+  receive_all(edit state, reports.sorted_by(drawn => drawn.day))
+  for (machine, package, flaw) in places {
+    found = state.findings.get(key_of(machine, package, flaw))
+    expected = model(reports, machine, package, flaw)
+    expect found?.first_seen == expected.map(known => on_day(known.first_day))
+    expect found?.closed_at == (expected?.closed_day).map(day => on_day(day))
+  }
+}
+
+test "reports in any order give the model's open findings and severities" (reports: List<Drawn>) {
+  var state = State {}
+  receive_all(edit state, reports)
+  for (machine, package, flaw) in places {
+    found = state.findings.get(key_of(machine, package, flaw))
+    expected = model(reports, machine, package, flaw)
+    expect found?.is_open() == expected.map(known => known.closed_day is none)
+    expect found?.latest.severity == expected?.severity
+    expect found?.last_seen == expected.map(known => on_day(known.last_day))
+  }
+}
+
+test "sending reports again changes nothing" (reports: List<Drawn>) {
+  var once = State {}, twice = State {}
+  receive_all(edit once, reports)
+  receive_all(edit twice, reports + reports.reversed())
+  expect twice.findings.all().to_list() == once.findings.all().to_list()
+  expect twice.events.all().to_list() == once.events.all().to_list()
+  expect twice.reports.all().to_list() == once.reports.all().to_list()
+}
