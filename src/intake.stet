@@ -1,8 +1,9 @@
 // Matching a scan to the findings that earlier ones left.
-import ./coverage { Coverage }
+import ./coverage { Coverage, covers }
 import ./finding { Finding }
 import ./history { Event, Source }
 import ./names { MachineName }
+import ./risk
 import ./scan { MachineScan, Scan }
 import ./state { FindingKey, Receipt, State, Tally, finding_id, unknown_machine }
 
@@ -11,6 +12,7 @@ pub fn receive(edit state: State, id: Str, scan: Scan, scanner: Str, now: Moment
   claim result == not (old state).reports.has(id)
   claim state.reports.has(id)
   claim result or identical(state, old state)
+  claim if (old state).is_settled() { state.is_settled() }
 
   if state.reports.has(id) { return false }
   var tally = Tally {}
@@ -20,7 +22,39 @@ pub fn receive(edit state: State, id: Str, scan: Scan, scanner: Str, now: Moment
   true
 }
 
+spec fn sees(scanned: MachineScan, key: FindingKey) -> Bool {
+  key.0 == scanned.name and any problem in scanned.problems {
+    problem.package == key.1 and problem.vulnerability == key.2
+  }
+}
+
 fn apply(edit state: State, at: Moment, scanned: MachineScan, source: Source, edit tally: Tally) {
+  claim if (old state).is_settled() { state.is_settled() }
+
+  // An open finding keeps its age, and closes just when a later scan covers it and doesn't see it.
+  claim if (old state).is_settled() {
+    every key: FindingKey {
+      if (old state).findings.row(key) is some(known) and known.closed_at is none {
+        state.findings.row(key) is some(found)
+          and found.first_seen <= known.first_seen
+          and (found.closed_at is not none)
+            == (key.0 == scanned.name
+              and covers(scanned, key.1)
+              and at > known.last_seen
+              and not sees(scanned, key))
+      }
+    }
+  }
+
+  // So does a closed one, unless the scan comes after the return period.
+  claim every key: FindingKey {
+    if (old state).findings.row(key) is some(known)
+        and known.closed_at is some(closed)
+        and at - closed <= risk.day * state.policy.return_days {
+      state.findings.row(key) is some(found) and found.first_seen <= known.first_seen
+    }
+  }
+
   if not state.machines.has(scanned.name) { state.machines.insert(scanned.name, unknown_machine) }
   var covered = state.coverage.get(scanned.name) else Coverage {}
   covered.add(at, scanned)
@@ -37,6 +71,34 @@ fn record_sightings(
   source: Source,
   edit tally: Tally,
 ) {
+  claim identical(state.coverage, (old state).coverage)
+  claim every key: FindingKey {
+    if sees(scanned, key) {
+      state.findings.row(key) is some(found) and found.last_seen >= at
+    } else {
+      state.findings.row(key) == (old state).findings.row(key)
+    }
+  }
+
+  claim every key: FindingKey {
+    if (old state).findings.row(key) is some(known) and known.closed_at is none {
+      state.findings.row(key) is some(found)
+        and found.closed_at is none
+        and found.first_seen <= known.first_seen
+        and found.last_seen >= known.last_seen
+    }
+  }
+
+  claim every key: FindingKey {
+    if (old state).findings.row(key) is some(known)
+        and known.closed_at is some(closed)
+        and at - closed <= risk.day * state.policy.return_days {
+      state.findings.row(key) is some(found)
+        and found.first_seen <= known.first_seen
+        and (found.closed_at is none or found.closed_at == known.closed_at)
+    }
+  }
+
   for problem in scanned.problems {
     key: FindingKey = (scanned.name, problem.package, problem.vulnerability)
 
@@ -57,6 +119,10 @@ fn record_sightings(
   }
 }
 
+spec fn after_check(row: Finding?, checked_at: Moment?) -> Finding? {
+  if row is some(known) and checked_at is some(at) { known.checked(at) } else { row }
+}
+
 fn close_unseen(
   edit state: State,
   machine: MachineName,
@@ -64,7 +130,25 @@ fn close_unseen(
   source: Source,
   edit tally: Tally,
 ) {
-  for key in state.findings.all_with_key(it => it.open_on, machine).keys() {
+  claim identical(state.coverage, (old state).coverage)
+  claim every key: FindingKey {
+    before = (old state).findings.row(key)
+    state.findings.row(key)
+      == if key.0 == machine { after_check(before, covered.checked_at(key.1)) } else { before }
+  }
+
+  open_keys = state.findings.all_with_key(it => it.open_on, machine).keys()
+  for done, key in open_keys {
+    invariant every other: FindingKey {
+      before = (old state).findings.row(other)
+      state.findings.row(other)
+        == if open_keys[..done].has(other) {
+          after_check(before, covered.checked_at(other.1))
+        } else {
+          before
+        }
+    }
+
     (_, package, _) = key
     at = covered.checked_at(package) else panic("a scan covers every place where it sees a flaw")
     known = state.findings.get(key) else panic("an index has only stored rows")

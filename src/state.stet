@@ -90,6 +90,20 @@ pub fn State.standing(
   standing.of(found, machine.exposure, @exceptions.get(key), @policy, now)
 }
 
+// No finding is open after a later scan of its place.
+pub spec fn State.is_settled(self) -> Bool {
+  every key: FindingKey {
+    if @findings.row(key) is some(found)
+        and found.closed_at is none
+        and @coverage.row(key.0) is some(covered)
+        and covered.checked_at(key.1) is some(checked) {
+      checked <= found.last_seen
+    }
+  }
+}
+
+pub proof fn new_state_is_settled() { claim State {}.is_settled() }
+
 pub State is saved_state.Stored {
   // A key may be revoked while a request that used it is still running.
   fn check_caller(self, user: saved_state.AppUser, _now: Moment) {
@@ -149,5 +163,10 @@ pub State is saved_state.Stored {
     is_fixed = events.all_old_rows(before.events, _ => false)
       and reports.all_old_rows(before.reports, _ => false)
     tx.guard_rule("history and receipts are never rewritten", is_fixed)
+
+    // Only the tests that break a rule on purpose skip the proof.
+    if not tx.skips_proof {
+      proved require if before.is_settled() { after.is_settled() }
+    }
   }
 }
