@@ -26,8 +26,14 @@ fn is_word(text: Str) -> Bool {
   1 <= text.size <= 255 and text.bytes.all(c => c is '!'..='~')
 }
 
+// Desktop software has spaces and any alphabet in its names and versions.
+pub fn is_label(text: Str) -> Bool {
+  1 <= text.size <= 255 and text.trim() == text and text.bytes.all(c => c >= ' ')
+}
+
 // Case counts here, as it does in some package registries.
-pub type PackageName = Text where is_word(it), "must be 1 to 255 ASCII characters, with no spaces"
+pub type PackageName = Text
+  where is_label(it), "must be one line of 1 to 255 bytes, with no space at either end"
 
 // A flaw's public name, such as CVE-2026-1234.
 pub type Vulnerability = distinct Text where is_word(it) and it == it.upper_ascii()

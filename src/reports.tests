@@ -67,3 +67,14 @@ test "a report with a wrong clock, a bad field or the wrong sender saves nothing
     _ = submit(scanner, now() + 4m, ["web ssl"])
   })
 }
+
+test "a package's name and version may have spaces and accents" with scenarios {
+  with_server(() => {
+    body = report(now(), ["web NAME CVE-1 high FIX"])
+      .replace("NAME", "Café Server/x64")
+      .replace("FIX", "2019 é SP2")
+    expect signed_in("nightly", "scanner").post("/reports", body).status() == 201
+    found = admin().get("/findings?package=Caf%C3%A9%20Server/x64")
+    expect found.text_at("items.0.fixed_in") == "2019 é SP2"
+  })
+}

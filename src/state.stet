@@ -28,7 +28,7 @@ pub KeyIndexes is store.Indexes<Text, AccessKey> {
 // The installed version isn't part of the key, so an update that leaves the flaw leaves its age.
 pub type FindingKey = (MachineName, PackageName, Vulnerability)
 
-// The finding's name in URLs. No part of a key has a space, so each key hashes a different text.
+// The finding's name in URLs. Only a package can have a space, so each key hashes a different text.
 pub fn finding_id(key: FindingKey) -> Text {
   (machine, package, vulnerability) = key
   codec.hex(sha256.sha256("{machine} {package} {vulnerability}")[..16])

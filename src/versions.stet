@@ -1,9 +1,9 @@
 // The order of package versions. Scanners don't say which scheme a version follows, so this is one
 // order that agrees with Debian, RPM and semantic versions in their usual forms.
+import ./names
 
 pub type Version = Text
-  where 1 <= it.size <= 200 and it.bytes.all(c => c is '!'..='~'),
-    "must be 1 to 200 ASCII characters, with no spaces"
+  where names.is_label(it), "must be one line of 1 to 255 bytes, with no space at either end"
 
 // In the order in which they sort, so 1.2~rc1 < 1.2 < 1.2-5 < 1.2a < 1.2.1.
 type Kind = prerelease | end | revision | word | number

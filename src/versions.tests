@@ -20,12 +20,12 @@ test "a letter comes after a release, and a prerelease before it" {
   expect_rising(["1.9.9", "2.0.0-alpha.1", "2.0.0-beta.2", "2.0.0-RC.1", "2.0.0rc2", "2.0.0"])
 }
 
-type Piece = Int where 0 <= it < 10
+type Piece = Int where 0 <= it < 11
 
 fn version_of(pieces: [Piece]) -> Version {
   "1"
     + pieces.first_items(20)
-      .map(at => ["0", "1", "9", ".", "-", "~", ":", "a", "rc", "+"][at])
+      .map(at => ["0", "1", "9", ".", "-", "~", ":", "a", "rc", "+", " é"][at])
       .join("")
 }
 
