@@ -19,6 +19,8 @@ pub table Role | number: Int {
 
 pub Role is Json
 
+pub type KeyRole = Role where it is not :admin, "can't be admin, since a setting names those"
+
 pub type Action = administer | submit_reports | grant_exceptions | see_own | see_all
 
 table may(role: Role, action: Action) -> Bool {

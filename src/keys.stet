@@ -5,7 +5,7 @@ import json { Json }
 import server/auth
 import server/http { Request, Response, SignedIn }
 import server/verbs { Verbs }
-import ./access { Role }
+import ./access { KeyRole, Role }
 import ./names { Name }
 import ./paging
 import ./state { database, AccessKey }
@@ -27,11 +27,10 @@ fn list(caller: SignedIn<Text>, request: Request, wanted: paging.Wanted) -> pagi
   })
 }
 
-data NewKey is Json { name: Name, role: Role }
+data NewKey is Json { name: Name, role: KeyRole }
 
 fn issue(caller: SignedIn<Text>, request: Request, sent: NewKey) -> Response {
   access.permit(caller, :administer)
-  error.check(sent.role is not :admin, "admins are named in the server's settings")
   token = auth.new_token()
   database.write(request, caller, (state, tx) => {
     id = tx.new_id()

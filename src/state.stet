@@ -5,7 +5,7 @@ import json { Json }
 import sha256
 import server/saved_state { Tx }
 import server/store
-import ./access { Role }
+import ./access { KeyRole }
 import ./coverage { Coverage }
 import ./finding { Finding }
 import ./history
@@ -18,7 +18,7 @@ pub data Machine { owner: Name?, exposure: Exposure }
 // Until an admin describes a machine that a report names, it gets the shortest deadlines.
 pub const unknown_machine = Machine { owner: none, exposure: :internet }
 
-pub data AccessKey { name: Name, role: Role, hash: Text }
+pub data AccessKey { name: Name, role: KeyRole, hash: Text }
 pub data KeyIndexes { hash: store.Index<Text> }
 
 pub KeyIndexes is store.Indexes<Text, AccessKey> {
