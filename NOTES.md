@@ -14,3 +14,21 @@
 5. Only an approver can excuse a finding, and never for good: once the exception expires, the finding is overdue again.
 6. Every overdue finding counts once in its owner's list, under an update that would clear it if there is one.
 7. An owner sees only the findings on their own machines.
+
+## Other rules
+- **Later** goes by `scanned_at`, and not by arrival. Of two scans at one instant, the one that sees the flaw wins, with the worse severity.
+- **A late report** never overrules a newer scan. If only it saw a flaw, the finding opens and closes at once, as of the newest scan of that place. It makes a finding older if its sighting is within the return period before the first one, so import an archive oldest first.
+- **A wrong clock** gets the whole report refused: `scanned_at` can't be over 5 minutes ahead, or before 2000. So does any bad or unknown field.
+- **The same report** means the same time, places and problems, whatever their order or sender. A repeat gets the first receipt, for good.
+- **Names.** Machines' and flaws' names ignore case, and packages' don't. A package's version isn't part of a finding's place, so an update that leaves the flaw leaves its age.
+- **A package that's listed twice** has all the flaws of both entries. For one flaw, the worse severity counts, and then the higher fix.
+- **A return after the period** starts a new age, under the same id and history.
+- **An unknown machine** is added with no owner, as `internet`. Only admins and approvers see it until it's described.
+- **Nothing is deleted,** apart from keys and exceptions. To retire a machine, report it with `all_packages` and no packages.
+- **A new policy or exposure** applies to every deadline at once. A new `return_days` or `max_exception_days` applies only to later reports and grants.
+- **A finding is overdue** from just after its deadline. An exception ends at the instant that it expires, and never moves the deadline.
+- **An exception** is granted only for an open finding. It doesn't apply while the severity or exposure is worse than when it was granted. It lasts through a closing and a return, and after its approver's key is revoked.
+- **Admins** can't grant exceptions or submit reports, though they can issue keys that do.
+- **An update** is for one package, and names for each machine the lowest version that fixes all of its overdue findings that have a fix. Ties between updates go by earliest deadline, and then by name.
+- **Each group in the overdue list** counts all of its findings, and lists the 50 most urgent. `GET /findings?status=overdue` has the rest.
+- **Versions** have one order, which follows the usual Debian, RPM and semantic forms. A prerelease needs a `~`, or a word such as `rc` or `beta`, so `2.0b1` counts as after `2.0`.

@@ -46,7 +46,7 @@ fn apply(edit state: State, at: Moment, scanned: MachineScan, source: Source, ed
     }
   }
 
-  // So does a closed one, unless the scan comes after the return period.
+  // A closed finding keeps its age too, unless the scan comes after the return period.
   claim every key: FindingKey {
     if (old state).findings.row(key) is some(known)
         and known.closed_at is some(closed)
@@ -101,7 +101,6 @@ fn record_sightings(
 
   for problem in scanned.problems {
     key: FindingKey = (scanned.name, problem.package, problem.vulnerability)
-
     before = state.findings.get(key)
     after = match before {
       some(known) => known.seen(at, problem.sighting, state.policy.return_period())
@@ -123,6 +122,8 @@ spec fn after_check(row: Finding?, checked_at: Moment?) -> Finding? {
   if row is some(known) and checked_at is some(at) { known.checked(at) } else { row }
 }
 
+// This goes by the machine's newest scans, and not just this one. So what a late report opened is
+// closed again if a newer scan didn't see it.
 fn close_unseen(
   edit state: State,
   machine: MachineName,

@@ -77,5 +77,6 @@ fn merged(name: MachineName, entries: [SentMachine]) -> MachineScan {
   }
 }
 
-// A report is known by what it says, whoever sends it and however it's laid out.
+// A report is known by what it says, whoever sends it and however it's laid out. Receipts are
+// stored under this id, so a change to Scan's JSON would make old reports look new.
 pub fn Scan.id(self) -> Text { codec.hex(sha256.sha256(json.encode(self))) }
