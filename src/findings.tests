@@ -78,3 +78,19 @@ test "findings are filtered, and an owner gets only their own" with scenarios {
     expect bo.get(path).text_at("machine") == "web2" and ann.get(path).status() == 404
   })
 }
+
+// Histories are stored under a finding's id, and people keep it in links.
+test "a known finding and its report have the ids that earlier releases gave them" with scenarios {
+  with_server(() => {
+    body = `
+      {"scanned_at": "2027-03-01T02:00:00Z", "machines": [{"name": "DB-1.example.", "packages": [
+        {"name": "Café Server/x64", "version": "1", "problems": [
+          {"id": "ghsa-ab12", "severity": "low"}]}]}]}
+      `
+
+    receipt = signed_in("nightly", "scanner").post("/reports", body)
+    expect receipt.text_at("id")
+      == "922f23df37774f124cde96541f418d809ad60aa2e8c2fc137d1185233e627e3b"
+    expect only("id") == "2223b3c53987abaa6821e08d513783a2"
+  })
+}

@@ -43,3 +43,24 @@ test "a package has to say what problems it has" {
   expect read(plain.replace(`, "problems": []`, "")) fails json.Error { .. }
   expect read(plain.replace(`"problems": []`, `"problems": null`)) fails json.Error { .. }
 }
+
+// Receipts are stored under these ids. If one of them changes, a report that has already been
+// received will be applied again, so mend the code and leave the ids alone.
+test "a known report has the id that earlier releases gave it" {
+  expect read(plain).id() == "2adafd1b7bdd41a7ab1acfc9ccdcefe617651ea8e8435c60001c0e268f51bbb0"
+
+  // This one has a fraction of a second, every severity, and text that JSON may escape.
+  unusual = `
+    {"scanned_at": "2027-03-01T02:00:00.000123Z", "machines": [
+      {"name": "web", "all_packages": true, "packages": [
+        {"name": "zip", "version": "1:2~rc1", "problems": [
+          {"id": "CVE-9", "severity": "low"}, {"id": "CVE-10", "severity": "medium"}]},
+        {"name": "Café \"<x64>\"/\\", "version": "2019 é", "problems": [
+          {"id": "GHSA-ab12", "severity": "high"}, {"id": "CVE-1", "severity": "critical"}]},
+        {"name": "zip", "version": "1:1", "problems": [
+          {"id": "CVE-9", "severity": "low", "fixed_in": "1:3"},
+          {"id": "CVE-10", "severity": "medium"}]}]}]}
+    `
+
+  expect read(unusual).id() == "0a75b08b6a8f5987a56d714d7ab8cfc31950aee881a25d6ef6840b059e802afd"
+}
