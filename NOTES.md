@@ -3,6 +3,7 @@
 ## Open questions about the spec
 - **Does a change of severity or exposure restart the clock?** Here it doesn't. The deadline always counts from the first sighting, so an old finding that turns critical can be overdue at once.
 - **Whose scan may close a finding?** Here any scanner's. If two scanners disagree about a place, the finding closes and returns by turns, and keeps its age.
+- **Should an age be exact when reports arrive out of order?** Here it isn't always, as README.md says. That would take a record of every scan of every place, and would let a late report make an open finding younger.
 - **What are the periods?** The spec gives none, so an admin sets them. The return period counts from the scan that closed the finding, and includes its last instant.
 - **Does "the most urgent findings" mean the worst or the most?** Here the update that clears the most critical findings comes first, then the most high ones, and so on.
 
@@ -17,7 +18,7 @@
 
 ## Other rules
 - **Later** goes by `scanned_at`, and not by arrival. Of two scans at one instant, the one that sees the flaw wins, with the worse severity.
-- **A late report** never overrules a newer scan. If only it saw a flaw, the finding opens and closes at once, as of the newest scan of that place. It makes a finding older if its sighting is within the return period before the first one, so import an archive oldest first.
+- **A late report** never overrules a newer scan. If only it saw a flaw, the finding opens and closes at once, as of the newest scan of that place. It makes a finding older if it joins a run of sightings, each within the return period of the next, that leads up to the finding's age. Nothing that's late makes a finding younger.
 - **A wrong clock** gets the whole report refused: `scanned_at` can't be over 5 minutes ahead, or before 2000. So does any bad or unknown field.
 - **The same report** means the same time, places and problems, whatever their order or sender. A repeat gets the first receipt, for good.
 - **Names.** Machines' and flaws' names ignore case, and packages' don't. A package's version isn't part of a finding's place, so an update that leaves the flaw leaves its age.

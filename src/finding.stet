@@ -1,5 +1,6 @@
 // The life of one flaw in one package on one machine. Every time here is when a scan was made, and
 // not when its report arrived, so a scan may be older than what the finding already knows.
+import server/store
 import ./risk { Exposure, Risk, Severity }
 import ./versions { Version }
 
@@ -22,8 +23,13 @@ pub fn worse(a: Sighting, b: Sighting) -> Sighting {
   if a.is_milder_than(b) { b } else { a }
 }
 
-// A time for which the flaw was there, before it stayed away long enough to start a new age.
-pub data Spell { first_seen: Moment, closed_at: Moment }
+// A time for which the flaw was there, too long before the present age to be part of it. It ends
+// with the scan that closed it, or with its last sighting if only late reports told of it.
+pub data Spell { first_seen: Moment, until: Moment }
+
+fn Spell.is_near(self, at: Moment, return_period: Duration) -> Bool {
+  @first_seen - at <= return_period and at - @until <= return_period
+}
 
 pub data Finding {
   latest: Sighting,
@@ -31,8 +37,39 @@ pub data Finding {
   last_seen: Moment,
   closed_at: Moment? = none,
   returns: Int = 0,
-  earlier: Spell? = none,  // A late report may yet show that it came back in time.
+  earlier: List<Spell> = [],  // Late reports may yet join these to each other, and to its age.
 } where first_seen <= last_seen and (closed_at is not some(closed) or last_seen < closed)
+
+pub Finding is store.Row {
+  version = 2
+  fn upgrade(take old: FindingV1) -> Finding {
+    Finding {
+      latest: old.latest,
+      first_seen: old.first_seen,
+      last_seen: old.last_seen,
+      closed_at: old.closed_at,
+      returns: old.returns,
+      earlier: match old.earlier {
+        some(spell) => [Spell { first_seen: spell.first_seen, until: spell.closed_at }]
+        none => []
+      },
+    }
+  }
+}
+
+// The first release kept only one earlier spell.
+data SpellV1 { first_seen: Moment, closed_at: Moment }
+
+data FindingV1 {
+  latest: Sighting,
+  first_seen: Moment,
+  last_seen: Moment,
+  closed_at: Moment? = none,
+  returns: Int = 0,
+  earlier: SpellV1? = none,
+} where first_seen <= last_seen and (closed_at is not some(closed) or last_seen < closed)
+
+pub FindingV1 is store.Row
 
 pub fn Finding.new(at: Moment, sighting: Sighting) -> Finding {
   Finding { latest: sighting, first_seen: at, last_seen: at }
@@ -82,22 +119,29 @@ pub fn Finding.seen(self, at: Moment, sighting: Sighting, return_period: Duratio
     return Finding {
       ..back,
       first_seen: at,
-      earlier: Spell { first_seen: @first_seen, closed_at: closed },
+      earlier: @earlier + [Spell { first_seen: @first_seen, until: closed }],
     }
   }
 
   Finding { ..self, latest: sighting, last_seen: at }
 }
 
-// A sighting within the return period before the first one is part of the same age, whatever scans
-// came between them.
+// Sightings within the return period of each other are part of the same age, whatever scans came
+// between them. One that's too early for that is kept, since the reports between may still arrive.
 fn Finding.backdated(self, at: Moment, return_period: Duration) -> Finding {
-  if at >= @first_seen or @first_seen - at > return_period { return self }
-  if @earlier is some(spell) and at - spell.closed_at <= return_period {
-    return Finding { ..self, first_seen: min(spell.first_seen, at), earlier: none }
+  if at >= @first_seen { return self }
+  var joined = Spell { first_seen: at, until: at }, apart = List<Spell>()
+  for spell in @earlier {
+    if spell.is_near(at, return_period) {
+      joined.first_seen = min(joined.first_seen, spell.first_seen)
+      joined.until = max(joined.until, spell.until)
+    } else {
+      apart.push(spell)
+    }
   }
 
-  Finding { ..self, first_seen: at }
+  if @first_seen - at > return_period { return Finding { ..self, earlier: apart + [joined] } }
+  Finding { ..self, first_seen: joined.first_seen, earlier: apart }
 }
 
 // Returns the finding given the time of the newest scan that covered its place. Pass that scan's

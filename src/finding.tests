@@ -1,3 +1,5 @@
+import bytes
+
 const period = risk.day * 30
 const high = Sighting { severity: :high, installed: "1.0", fixed_in: "1.1" }
 const low = Sighting { ..high, severity: :low }
@@ -37,6 +39,40 @@ test "a late report of a return in time brings back the original age" {
   restarted = closed().seen(on_day(52), high, period)
   expect restarted.seen(on_day(51), high, period).first_seen == on_day(51)
   expect restarted.seen(on_day(50), high, period).first_seen == on_day(10)
+}
+
+test "late reports that fill the gaps bring back the age from before two restarts" {
+  twice =
+    closed().seen(on_day(60), high, period).checked(on_day(61)).seen(on_day(100), high, period)
+  expect twice.first_seen == on_day(100)
+  expect twice.seen(on_day(80), high, period).first_seen == on_day(60)
+  expect twice.seen(on_day(40), high, period).first_seen == on_day(100)
+  expect twice.seen(on_day(40), high, period).seen(on_day(80), high, period).first_seen
+    == on_day(10)
+}
+
+test "a long archive takes up one spell until it joins the age, and then none" {
+  var found = Finding(on_day(200), high)
+  for day in 0..170 { found = found.seen(on_day(day), high, period) }
+  expect found.earlier == [Spell { first_seen: on_day(0), until: on_day(169) }]
+  expect found.seen(on_day(170), high, period)
+    == Finding { latest: high, first_seen: on_day(0), last_seen: on_day(200) }
+}
+
+test "a finding that the first release saved keeps all that it knew" {
+  saved = FindingV1 {
+    latest: high,
+    first_seen: on_day(52),
+    last_seen: on_day(53),
+    closed_at: on_day(54),
+    returns: 1,
+    earlier: SpellV1 { first_seen: on_day(10), closed_at: on_day(20) },
+  }
+
+  var row = List<u8>()
+  bytes.write_row(saved, edit row)
+  expect bytes.read_row<Finding>(row)
+    == closed().seen(on_day(52), high, period).seen(on_day(53), high, period).checked(on_day(54))
 }
 
 test "the worse of two sightings doesn't depend on their order" {

@@ -94,7 +94,45 @@ test "reports in order give the model's ages and closing times" (reports: List<D
   }
 }
 
-test "reports in any order give the model's open findings and severities" (reports: List<Drawn>) {
+fn Drawn.covers(self, machine: Two, package: Two) -> Bool {
+  @all_lines().any(line => {
+    line.machine == machine and (line.all_packages or line.package == package)
+  })
+}
+
+fn Drawn.sees(self, machine: Two, package: Two, flaw: Two) -> Bool {
+  @all_lines().any(line => {
+    line.machine == machine and line.package == package and line.flaws.any(((id, _)) => id == flaw)
+  })
+}
+
+// The youngest that a finding may be. Sightings that are no more than the period apart are one age,
+// since a scan between them can only have closed it for less than that.
+fn latest_first_day(reports: [Drawn], machine: Two, package: Two, flaw: Two) -> Int? {
+  days = reports.filter(drawn => drawn.sees(machine, package, flaw)).map(drawn => Int(drawn.day))
+  var first_day = try days.max()
+  for day in reverse days.sorted() {
+    if first_day - day <= return_days { first_day = day }
+  }
+
+  first_day
+}
+
+// The oldest that a finding may be. A clean scan is sure to count only if it arrived in its turn,
+// after the older scans of that place and before the newer ones.
+fn earliest_first_day(reports: [Drawn], machine: Two, package: Two, flaw: Two) -> Int? {
+  here = reports.filter(drawn => drawn.covers(machine, package))
+  var counted = List<Drawn>()
+  for turn, drawn in here {
+    is_in_turn = here[..turn].all(other => other.day <= drawn.day)
+      and here[turn..].all(other => other.day >= drawn.day)
+    if is_in_turn or drawn.sees(machine, package, flaw) { counted.push(drawn) }
+  }
+
+  model(counted, machine, package, flaw)?.first_day
+}
+
+fn expect_model_in_any_order(reports: [Drawn]) {
   var state = State {}
   receive_all(edit state, reports)
   for (machine, package, flaw) in places {
@@ -103,7 +141,26 @@ test "reports in any order give the model's open findings and severities" (repor
     expect found?.is_open() == expected.map(known => known.closed_day is none)
     expect found?.latest.severity == expected?.severity
     expect found?.last_seen == expected.map(known => on_day(known.last_day))
+
+    first_seen = found?.first_seen else continue
+    expect earliest_first_day(reports, machine, package, flaw) is some(earliest)
+      and latest_first_day(reports, machine, package, flaw) is some(latest)
+      and on_day(earliest) <= first_seen <= on_day(latest)
   }
+}
+
+test "reports in any order give the model's open findings, severities and ages" (
+  reports: List<Drawn>,
+) {
+  expect_model_in_any_order(reports)
+}
+
+// Long runs of sightings are rare when the reports are spread over several places.
+test "scans of one place in any order give the model's age" (nights: List<(Day, Severity?)>) {
+  expect_model_in_any_order(nights.map(((day, seen)) => {
+    flaws: List<(Two, Severity)> = if seen is some(severity) { [(0, severity)] } else { [] }
+    Drawn { day, lines: (Line { machine: 0, package: 0, all_packages: false, flaws }, none) }
+  }))
 }
 
 test "sending reports again changes nothing" (reports: List<Drawn>) {

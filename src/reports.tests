@@ -78,3 +78,17 @@ test "a package's name and version may have spaces and accents" with scenarios {
     expect found.text_at("items.0.fixed_in") == "2019 é SP2"
   })
 }
+
+test "an archive that's sent after last night's report gives the finding its whole age"
+    with scenarios {
+  with_server(() => {
+    (scanner, first) = (signed_in("nightly", "scanner"), days_ago(180))
+    _ = submit(scanner, first + 24h * 179, ["web ssl CVE-1 low"])
+    for night in 0..179 {
+      _ = submit(scanner, first + 24h * night, ["web ssl CVE-1 low"])
+    }
+
+    found = admin().get(scenes.first_finding(""))
+    expect found.text_at("first_seen") == "{first}" and found.text_at("status") == "overdue"
+  })
+}
