@@ -1,7 +1,7 @@
 // The life of one flaw in one package on one machine. Every time here is when a scan was made, and
 // not when its report arrived, so a scan may be older than what the finding already knows.
 import server/store
-import ./risk { Exposure, Risk, Severity }
+import ./risk { Exposure, Period, Risk, Severity }
 import ./versions { Version }
 
 // What a scan says about a flaw.
@@ -27,8 +27,35 @@ pub fn worse(a: Sighting, b: Sighting) -> Sighting {
 // with the scan that closed it, or with its last sighting if only late reports told of it.
 pub data Spell { first_seen: Moment, until: Moment }
 
-fn Spell.is_near(self, at: Moment, return_period: Duration) -> Bool {
+fn Spell.is_near(self, at: Moment, return_period: Period) -> Bool {
   @first_seen - at <= return_period and at - @until <= return_period
+}
+
+// Joins a sighting to the spells that are near it.
+fn spell_around(at: Moment, spells: [Spell], return_period: Period) -> Spell {
+  claim result.first_seen <= at <= result.until
+  claim every spell in spells {
+    if spell.is_near(at, return_period) {
+      result.first_seen <= spell.first_seen and spell.until <= result.until
+    }
+  }
+
+  claim result.first_seen == at or any spell in spells {
+    spell.is_near(at, return_period) and spell.first_seen == result.first_seen
+  }
+
+  claim result.until == at or any spell in spells {
+    spell.is_near(at, return_period) and spell.until == result.until
+  }
+
+  var joined = Spell { first_seen: at, until: at }
+  for spell in spells {
+    if not spell.is_near(at, return_period) { continue }
+    joined.first_seen = min(joined.first_seen, spell.first_seen)
+    joined.until = max(joined.until, spell.until)
+  }
+
+  joined
 }
 
 pub data Finding {
@@ -81,8 +108,27 @@ pub fn Finding.risk(self, exposure: Exposure) -> Risk {
   Risk { severity: @latest.severity, exposure }
 }
 
+// The flaw is known to have been there at this time, or to have come back too soon to lose its age.
+spec fn Finding.spans(self, at: Moment) -> Bool {
+  at <= @last_seen
+    and (at >= @first_seen or any spell in @earlier { spell.first_seen <= at <= spell.until })
+}
+
+// More than the period lies between any two of its spells, and between each and its present age.
+spec fn Finding.has_gaps_over(self, return_period: Period) -> Bool {
+  every spell in @earlier {
+    spell.first_seen <= spell.until
+      and @first_seen - spell.until > return_period
+      and every other in @earlier {
+        other == spell
+          or other.first_seen - spell.until > return_period
+          or spell.first_seen - other.until > return_period
+      }
+  }
+}
+
 // Returns the finding once a scan made at `at` has seen the flaw.
-pub fn Finding.seen(self, at: Moment, sighting: Sighting, return_period: Duration) -> Finding {
+pub fn Finding.seen(self, at: Moment, sighting: Sighting, return_period: Period) -> Finding {
   // A sighting never closes a finding. It reopens one unless the scan that closed it was later.
   claim result.closed_at
     == if @closed_at is some(closed) and at < closed { @closed_at } else { none }
@@ -96,6 +142,18 @@ pub fn Finding.seen(self, at: Moment, sighting: Sighting, return_period: Duratio
   } else {
     result.first_seen <= @first_seen
   }
+
+  // No sighting is forgotten, and spells are joined as soon as the gap between them is short
+  // enough.
+  claim result.spans(at)
+  claim every other: Moment {
+    if @spans(other) { result.spans(other) }
+  }
+
+  claim if @has_gaps_over(return_period) { result.has_gaps_over(return_period) }
+
+  // A sighting that's too early to join the age leaves it alone.
+  claim if @first_seen - at > return_period { result.first_seen == @first_seen }
 
   // The newest scan sets the severity, and of two at one instant, the worse does.
   claim if at > @last_seen { result.latest == sighting }
@@ -128,18 +186,10 @@ pub fn Finding.seen(self, at: Moment, sighting: Sighting, return_period: Duratio
 
 // Sightings within the return period of each other are part of the same age, whatever scans came
 // between them. One that's too early for that is kept, since the reports between may still arrive.
-fn Finding.backdated(self, at: Moment, return_period: Duration) -> Finding {
+fn Finding.backdated(self, at: Moment, return_period: Period) -> Finding {
   if at >= @first_seen { return self }
-  var joined = Spell { first_seen: at, until: at }, apart = List<Spell>()
-  for spell in @earlier {
-    if spell.is_near(at, return_period) {
-      joined.first_seen = min(joined.first_seen, spell.first_seen)
-      joined.until = max(joined.until, spell.until)
-    } else {
-      apart.push(spell)
-    }
-  }
-
+  joined = spell_around(at, @earlier, return_period)
+  apart = @earlier.filter(spell => not spell.is_near(at, return_period))
   if @first_seen - at > return_period { return Finding { ..self, earlier: apart + [joined] } }
   Finding { ..self, first_seen: joined.first_seen, earlier: apart }
 }
@@ -158,7 +208,7 @@ pub proof fn return_in_time_keeps_its_age(
   gone: Moment,
   back: Moment,
   sighting: Sighting,
-  return_period: Duration,
+  return_period: Period,
 ) {
   require open.is_open() and open.last_seen < gone <= back and back - gone <= return_period
   claim open.checked(gone).seen(back, sighting, return_period).is_open()
@@ -169,7 +219,7 @@ pub proof fn scan_never_closes_what_it_sees(
   finding: Finding,
   at: Moment,
   sighting: Sighting,
-  return_period: Duration,
+  return_period: Period,
 ) {
   claim finding.seen(at, sighting, return_period).checked(at)
     == finding.seen(at, sighting, return_period)
@@ -179,8 +229,43 @@ pub proof fn second_sighting_changes_nothing(
   finding: Finding,
   at: Moment,
   sighting: Sighting,
-  return_period: Duration,
+  return_period: Period,
 ) {
   claim finding.seen(at, sighting, return_period).seen(at, sighting, return_period)
     == finding.seen(at, sighting, return_period)
+}
+
+// One scan of a place, and what it said about the flaw if it saw it.
+pub data Visit { at: Moment, seen: Sighting? }
+
+fn Finding.visited(take self, visit: Visit, return_period: Period) -> Finding {
+  sighting = visit.seen else return @checked(visit.at)
+  @seen(visit.at, sighting, return_period)
+}
+
+// In whatever order scans arrive, an age takes in every sighting within the period before it. So it
+// reaches back through any run of sightings, each within the period of the next.
+pub fn age_reaches_back_in_any_order(
+  first_at: Moment,
+  first: Sighting,
+  later: [Visit],
+  return_period: Period,
+) -> ProofOnly<Bool> {
+  claim result
+
+  var found = Finding(first_at, first)
+  for done, visit in later {
+    invariant found.has_gaps_over(return_period) and found.spans(first_at)
+    invariant every other in later[..done] { other.seen is none or found.spans(other.at) }
+
+    found = found.visited(visit, return_period)
+  }
+
+  proof_only(
+    every visit in [Visit { at: first_at, seen: first }] + later {
+      visit.seen is none
+        or visit.at >= found.first_seen
+        or found.first_seen - visit.at > return_period
+    }
+  )
 }

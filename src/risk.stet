@@ -60,7 +60,9 @@ pub const default_policy = Policy {
   max_exception_days: 90,
 }
 
-pub fn Policy.return_period(self) -> Duration { day * @return_days }
+pub type Period = Duration where it >= 0s
+
+pub fn Policy.return_period(self) -> Period { day * @return_days }
 
 fn Policy.repair_days(self, risk: Risk) -> Days {
   allowed = match risk.exposure {
