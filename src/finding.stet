@@ -127,6 +127,15 @@ spec fn Finding.has_gaps_over(self, return_period: Period) -> Bool {
   }
 }
 
+// No sighting is forgotten, and spells are joined as soon as the gap between them is short enough.
+pub spec fn Finding.remembers(self, known: Finding, at: Moment, return_period: Period) -> Bool {
+  @spans(at)
+    and (every other: Moment {
+      if known.spans(other) { @spans(other) }
+    })
+    and (@has_gaps_over(return_period) or not known.has_gaps_over(return_period))
+}
+
 // Returns the finding once a scan made at `at` has seen the flaw.
 pub fn Finding.seen(self, at: Moment, sighting: Sighting, return_period: Period) -> Finding {
   // A sighting never closes a finding. It reopens one unless the scan that closed it was later.
@@ -143,14 +152,7 @@ pub fn Finding.seen(self, at: Moment, sighting: Sighting, return_period: Period)
     result.first_seen <= @first_seen
   }
 
-  // No sighting is forgotten, and spells are joined as soon as the gap between them is short
-  // enough.
-  claim result.spans(at)
-  claim every other: Moment {
-    if @spans(other) { result.spans(other) }
-  }
-
-  claim if @has_gaps_over(return_period) { result.has_gaps_over(return_period) }
+  claim result.remembers(self, at, return_period)
 
   // A sighting that's too early to join the age leaves it alone.
   claim if @first_seen - at > return_period { result.first_seen == @first_seen }

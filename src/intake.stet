@@ -1,7 +1,8 @@
 // Matching a scan to the findings that earlier ones left.
-import ./coverage { Coverage, covers }
+import ./coverage { Coverage }
 import ./finding { Finding }
 import ./history { Event, Source }
+import ./matching { after_check, sees }
 import ./names { MachineName }
 import ./risk
 import ./scan { MachineScan, Scan }
@@ -14,44 +15,44 @@ pub fn receive(edit state: State, id: Str, scan: Scan, scanner: Str, now: Moment
   claim result or identical(state, old state)
   claim if (old state).is_settled() { state.is_settled() }
 
+  // A new report is applied whole, as of when it was scanned.
+  claim if result {
+    matching.is_applied(old state, state, scan.at, scan.machines)
+  }
+
+  claim if result and (old state).is_settled() {
+    every key: FindingKey {
+      (was, found) = ((old state).findings.row(key), state.findings.row(key))
+      matching.closes_only_by_later_scan(was, found, scan, key)
+    }
+  }
+
+  claim every key: FindingKey {
+    (was, found) = ((old state).findings.row(key), state.findings.row(key))
+    matching.keeps_age(was, found, scan.at, risk.day * state.policy.return_days)
+  }
+
   if state.reports.has(id) { return false }
   var tally = Tally {}
   source = Source { by: scanner, report: id }
-  for scanned in scan.machines { apply(edit state, scan.at, scanned, source, edit tally) }
+  for done, scanned in scan.machines {
+    invariant matching.is_applied(old state, state, scan.at, scan.machines[..done])
+
+    apply(edit state, scan.at, scanned, source, edit tally)
+  }
+
   state.reports.put(id, Receipt { scanner, scanned_at: scan.at, received_at: now, tally })
   true
 }
 
-spec fn sees(scanned: MachineScan, key: FindingKey) -> Bool {
-  key.0 == scanned.name and any problem in scanned.problems {
-    problem.package == key.1 and problem.vulnerability == key.2
-  }
-}
-
 fn apply(edit state: State, at: Moment, scanned: MachineScan, source: Source, edit tally: Tally) {
+  proved require scanned.has_no_repeats()
   claim if (old state).is_settled() { state.is_settled() }
-
-  // An open finding keeps its age, and closes just when a later scan covers it and doesn't see it.
-  claim if (old state).is_settled() {
-    every key: FindingKey {
-      if (old state).findings.row(key) is some(known) and known.closed_at is none {
-        state.findings.row(key) is some(found)
-          and found.first_seen <= known.first_seen
-          and (found.closed_at is not none)
-            == (key.0 == scanned.name
-              and covers(scanned, key.1)
-              and at > known.last_seen
-              and not sees(scanned, key))
-      }
-    }
-  }
-
-  // A closed finding keeps its age too, unless the scan comes after the return period.
   claim every key: FindingKey {
-    if (old state).findings.row(key) is some(known)
-        and known.closed_at is some(closed)
-        and at - closed <= risk.day * state.policy.return_days {
-      state.findings.row(key) is some(found) and found.first_seen <= known.first_seen
+    if key.0 == scanned.name {
+      matching.is_applied_to(old state, state, at, scanned, key)
+    } else {
+      matching.is_untouched(old state, state, key)
     }
   }
 
@@ -71,6 +72,7 @@ fn record_sightings(
   source: Source,
   edit tally: Tally,
 ) {
+  proved require scanned.has_no_repeats()
   claim identical(state.coverage, (old state).coverage)
   claim every key: FindingKey {
     if sees(scanned, key) {
@@ -80,23 +82,13 @@ fn record_sightings(
     }
   }
 
-  claim every key: FindingKey {
-    if (old state).findings.row(key) is some(known) and known.closed_at is none {
-      state.findings.row(key) is some(found)
-        and found.closed_at is none
-        and found.first_seen <= known.first_seen
-        and found.last_seen >= known.last_seen
-    }
-  }
-
-  claim every key: FindingKey {
-    if (old state).findings.row(key) is some(known)
-        and known.closed_at is some(closed)
-        and at - closed <= risk.day * state.policy.return_days {
-      state.findings.row(key) is some(found)
-        and found.first_seen <= known.first_seen
-        and (found.closed_at is none or found.closed_at == known.closed_at)
-    }
+  claim every problem in scanned.problems {
+    key: FindingKey = (scanned.name, problem.package, problem.vulnerability)
+    was = (old state).findings.row(key)
+    period = risk.day * state.policy.return_days
+    state.findings.row(key) is some(found)
+      and matching.follows_sighting(was, found, at, problem.sighting, period)
+      and found.closed_at == matching.closing_after_sighting(was, at, none)
   }
 
   for problem in scanned.problems {
@@ -116,10 +108,6 @@ fn record_sightings(
     state.findings.put(key, after)
     tally.problems += 1
   }
-}
-
-spec fn after_check(row: Finding?, checked_at: Moment?) -> Finding? {
-  if row is some(known) and checked_at is some(at) { known.checked(at) } else { row }
 }
 
 // This goes by the machine's newest scans, and not just this one. So what a late report opened is

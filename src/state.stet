@@ -90,6 +90,11 @@ pub fn State.standing(
   standing.of(found, machine.exposure, @exceptions.get(key), @policy, now)
 }
 
+// When a finding's place was last scanned.
+pub spec fn State.checked_at(self, key: FindingKey) -> Moment? {
+  @coverage.row(key.0)?.checked_at(key.1)
+}
+
 // No finding is open after a later scan of its place.
 pub spec fn State.is_settled(self) -> Bool {
   every key: FindingKey {

@@ -1,0 +1,140 @@
+// What a report has to do to the stored findings, for intake.stet's claims. None of this runs, and
+// it doesn't call the code that it judges.
+import ./coverage { covers }
+import ./finding { Finding, Sighting }
+import ./risk { Period }
+import ./scan { MachineScan, Scan }
+import ./state { FindingKey, State }
+
+pub spec fn sees(scanned: MachineScan, key: FindingKey) -> Bool {
+  key.0 == scanned.name and any problem in scanned.problems {
+    problem.package == key.1 and problem.vulnerability == key.2
+  }
+}
+
+// Each of the machines' scans has been applied as of `at`, and no other machine has been touched.
+pub spec fn is_applied(before: State, after: State, at: Moment, machines: [MachineScan]) -> Bool {
+  every key: FindingKey {
+    (is_untouched(before, after, key) or any scanned in machines { scanned.name == key.0 })
+      and every scanned in machines {
+        if scanned.name == key.0 { is_applied_to(before, after, at, scanned, key) }
+      }
+  }
+}
+
+pub spec fn is_untouched(before: State, after: State, key: FindingKey) -> Bool {
+  after.findings.row(key) == before.findings.row(key)
+    and after.checked_at(key) == before.checked_at(key)
+}
+
+pub spec fn is_applied_to(
+  before: State,
+  after: State,
+  at: Moment,
+  scanned: MachineScan,
+  key: FindingKey,
+) -> Bool {
+  (was, now) = (before.findings.row(key), after.findings.row(key))
+  newest = if covers(scanned, key.1) {
+    some(max(before.checked_at(key) else at, at))
+  } else {
+    before.checked_at(key)
+  }
+
+  after.checked_at(key) == newest
+    and (sees(scanned, key) or now == after_check(was, newest))
+    and every problem in scanned.problems {
+      if problem.package == key.1 and problem.vulnerability == key.2 {
+        now is some(found)
+          and follows_sighting(
+            was,
+            found,
+            at,
+            problem.sighting,
+            risk.day * before.policy.return_days,
+          )
+          and found.closed_at == closing_after_sighting(was, at, newest)
+      }
+    }
+}
+
+// An open finding closes as of the newest scan of its place, if that's after its last sighting.
+pub spec fn after_check(row: Finding?, newest: Moment?) -> Finding? {
+  (some(known), some(at)) = (row, newest) else return row
+  if known.closed_at is none and at > known.last_seen {
+    Finding { ..known, closed_at: at }
+  } else {
+    row
+  }
+}
+
+// A flaw that's seen is open, whether it's new or back, unless a newer scan has found it gone.
+pub spec fn closing_after_sighting(was: Finding?, at: Moment, newest: Moment?) -> Moment? {
+  if was?.closed_at is some(closed) and closed > at { return closed }
+  if newest is some(checked) and checked > max(was?.last_seen else at, at) { newest } else { none }
+}
+
+pub spec fn follows_sighting(
+  was: Finding?,
+  found: Finding,
+  at: Moment,
+  seen: Sighting,
+  period: Period,
+) -> Bool {
+  known = was
+    else return found
+      == Finding { latest: seen, first_seen: at, last_seen: at, closed_at: found.closed_at }
+
+  has_newest_severity(known, found, at, seen)
+    and has_age(known, found, at, period)
+    and found.remembers(known, at, period)
+}
+
+// The newest sighting sets the severity, and of two at one instant, the worse does.
+spec fn has_newest_severity(known: Finding, found: Finding, at: Moment, seen: Sighting) -> Bool {
+  found.last_seen == max(known.last_seen, at)
+    and if at > known.last_seen {
+      found.latest == seen
+    } else if at < known.last_seen {
+      found.latest == known.latest
+    } else {
+      found.latest.severity.rank == max(known.latest.severity.rank, seen.severity.rank)
+    }
+}
+
+// A flaw that's back after the period starts a new age. Otherwise, only a sighting from within the
+// period before its age changes that.
+spec fn has_age(known: Finding, found: Finding, at: Moment, period: Period) -> Bool {
+  if known.closed_at is some(closed) and at - closed > period {
+    found.first_seen == at
+  } else if at < known.first_seen and known.first_seen - at <= period {
+    found.first_seen <= at
+  } else {
+    found.first_seen == known.first_seen
+  }
+}
+
+// Rule 1. An open finding closes just when a later scan covers its place and doesn't see it.
+pub spec fn closes_only_by_later_scan(
+  was: Finding?,
+  now: Finding?,
+  scan: Scan,
+  key: FindingKey,
+) -> Bool {
+  known = was else return true
+  is_gone = scan.at > known.last_seen and any scanned in scan.machines {
+    scanned.name == key.0 and covers(scanned, key.1) and not sees(scanned, key)
+  }
+
+  if known.closed_at is none {
+    now is some(found) and found.closed_at == if is_gone { some(scan.at) } else { none }
+  }
+}
+
+// Rule 2. No finding is lost, or made younger unless the scan is over the period after it closed.
+pub spec fn keeps_age(was: Finding?, now: Finding?, at: Moment, period: Period) -> Bool {
+  known = was else return true
+  now is some(found)
+    and (found.first_seen <= known.first_seen
+      or (known.closed_at is some(closed) and at - closed > period))
+}
