@@ -54,6 +54,13 @@ fn check_scan_time(at: Moment, now: Moment) {
 
 // The body is only parsed for a scanner, and outside the change, which other writers wait for.
 fn accept(caller: SignedIn<Text>, request: Request, body: http.Later<SentReport>) -> Response {
+  // What's applied is the report that was sent, under its own id.
+  claim before intake.receive(_, given_id, given, _, _) {
+    any http.Later<SentReport>.read(_) returned report {
+      identical(given, Scan.of(report)) and given_id == given.id()
+    }
+  }
+
   access.permit(caller, :submit_reports)
   sent = body.read()
   (scan, id) = request.compute(() => {
