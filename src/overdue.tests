@@ -1,4 +1,6 @@
-import server/scenarios { TestClient, move_clock }
+import json
+import server/scenarios { Reply, TestClient, move_clock }
+import ./risk { Severity }
 import ./scenes { admin, days_ago, describe, now, signed_in, submit, with_server }
 
 // Runs a scene with a scanner and Ann, who has five overdue findings and one that isn't yet.
@@ -69,4 +71,157 @@ test "a finding leaves the list when it closes, and while it's excepted" with sc
     move_clock(1h)
     expect ann.get("/overdue").text_at("updates.0.package") == "curl"
   })
+}
+
+// One flaw in one package on one machine, and how it stands.
+type Three = Int where 0 <= it < 3
+type Age = Int where 0 <= it < 4
+type Fate = left | excepted | closed
+data Drawn { machine: Three, package: Three, severity: Severity, age: Age, fix: Three?, fate: Fate }
+type Fleet = List<Drawn> where it.size <= 12
+
+const ages = [3, 10, 40, 100]
+const fixes = ["1.9", "1.10", "2.0"]  // In rising order, which isn't that of their text.
+
+// Ann has m0 and m1, and Bo has m2. README.md has the days for their exposures.
+const machines = [("ann", "internet"), ("ann", "isolated"), ("bo", "internet")]
+const days_allowed = [[90, 30, 14, 7], [365, 90, 60, 30], [90, 30, 14, 7]]
+
+// A finding that should be in the list. The lowest `days_left` has the earliest deadline.
+data Late {
+  machine: Text,
+  package: Text,
+  flaw: Text,
+  severity: Severity,
+  days_left: Int,
+  fix: Int?,
+}
+
+fn counts_json(findings: [Late]) -> Text {
+  var counts = json.object()
+  for severity in reverse Severity.all {
+    counts = counts.put(severity.name, findings.count(late => late.severity == severity))
+  }
+
+  counts.put("total", findings.size).finish()
+}
+
+fn expect_listed(reply: Reply, path: Str, findings: [Late]) {
+  listed = List.filled_by(reply.int_at("{path}.size"), at => {
+    ["machine", "package", "vulnerability", "status"]
+      .map(name => reply.text_at("{path}.{at}.{name}"))
+      .join(" ")
+  })
+
+  expect listed
+    == findings
+      .sorted_by(
+        late => (-Int(late.severity), late.days_left, late.machine, late.package, late.flaw)
+      )
+      .first_items(50)
+      .map(late => "{late.machine} {late.package} {late.flaw} overdue")
+}
+
+// Works out the whole reply from the findings that should be in it.
+fn expect_overdue(reply: Reply, start: Moment, findings: [Late]) {
+  expect reply.json_at("overdue") == counts_json(findings)
+  unfixable = findings.filter(late => late.fix is none)
+  expect reply.json_at("without_fix.counts") == counts_json(unfixable)
+  expect_listed(reply, "without_fix.findings", unfixable)
+
+  groups = findings.filter(late => late.fix is not none).group_by(late => late.package).values()
+  ranked = groups.sorted_by(group => {
+    worst_first =
+      Severity.all.reversed().map(severity => -group.count(late => late.severity == severity))
+    (worst_first, group.map(late => late.days_left).min() else 0, group[0].package)
+  })
+
+  expect reply.int_at("updates.size") == ranked.size
+  for at, group in ranked {
+    expect reply.text_at("updates.{at}.package") == group[0].package
+    expect reply.json_at("updates.{at}.clears") == counts_json(group)
+    expect group.map(late => late.days_left).min() is some(days)
+      and reply.text_at("updates.{at}.earliest_deadline") == "{start + 24h * days}"
+    expect_listed(reply, "updates.{at}.findings", group)
+
+    var targets = List<Text>()
+    for version in 0..reply.int_at("updates.{at}.versions.size") {
+      path = "updates.{at}.versions.{version}"
+      for machine in 0..reply.int_at("{path}.machines.size") {
+        targets.push(
+          "{reply.text_at("{path}.machines.{machine}")} {reply.text_at("{path}.update_to")}"
+        )
+      }
+    }
+
+    wanted = group.group_by(late => late.machine).map((machine, there) => {
+      "{machine} {fixes[there.filter_map(late => late.fix).max() else 0]}"
+    })
+
+    expect targets.sorted() == wanted.sorted()
+  }
+}
+
+// Gives the server these findings, and compares each reader's list with what it should be.
+fn expect_lists_of(fleet: [Drawn]) {
+  with_server(() => {
+    (scanner, val, start) = (signed_in("nightly", "scanner"), signed_in("val", "approver"), now())
+    for number, (owner, exposure) in machines { _ = describe("m{number}", owner, exposure) }
+
+    // Each scan sees every flaw that has appeared by then, and the last misses the closed ones.
+    for age in ages.reversed() + [0] {
+      var lines: List<Text> = ["m0 *", "m1 *", "m2 *"]
+      for number, drawn in fleet {
+        if ages[drawn.age] < age or (age == 0 and drawn.fate is :closed) { continue }
+        fix = drawn.fix.map(at => fixes[at]) else ""
+        lines.push("m{drawn.machine} p{drawn.package} CVE-{number} {drawn.severity.name} {fix}")
+      }
+
+      _ = submit(scanner, start - 24h * age, lines)
+    }
+
+    var all = List<Late>()
+    for number, drawn in fleet {
+      days_left = days_allowed[drawn.machine][Int(drawn.severity)] - ages[drawn.age]
+      if drawn.fate is :excepted {
+        path = scenes.first_finding("vulnerability=CVE-{number}")
+        expect scenes.except_until(val, path, start + 24h).status() == 200
+      } else if drawn.fate is :left and days_left < 0 {
+        all.push(Late {
+          machine: "m{drawn.machine}",
+          package: "p{drawn.package}",
+          flaw: "CVE-{number}",
+          severity: drawn.severity,
+          days_left,
+          fix: drawn.fix,
+        })
+      }
+    }
+
+    anns = all.filter(late => late.machine != "m2")
+    expect_overdue(val.get("/overdue"), start, all)
+    expect_overdue(val.get("/overdue?owner=ann"), start, anns)
+    expect_overdue(signed_in("ann", "owner").get("/overdue"), start, anns)
+    expect admin().get("/findings?status=overdue&limit=1000").int_at("items.size") == all.size
+  })
+}
+
+test "any fleet's overdue list is the one that a plain model gives" (fleet: Fleet) with scenarios {
+  expect_lists_of(fleet)
+}
+
+test "a group of over 50 findings counts them all, and lists the most urgent" with scenarios {
+  size = each(49, 50, 51, 160)
+
+  // The mildest come first, and only the mildest of all needs the highest version.
+  fleet = List.filled_by(size, n => Drawn {
+    machine: Three(n % 2 * 2),
+    package: 0,
+    severity: Severity.all[n * 4 / size],
+    age: if n % 3 == 0 or n * 4 < size { 3 } else { 2 },
+    fix: Three(if n == 0 { 2 } else { n / 2 % 2 }),
+    fate: :left,
+  })
+
+  expect_lists_of(fleet + fleet.map(drawn => Drawn { ..drawn, fix: none }))
 }
