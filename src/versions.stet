@@ -59,5 +59,10 @@ fn parts(version: Version) -> List<Part> {
 pub fn is_before(a: Version, b: Version) -> Bool { a != b and (parts(a), a) < (parts(b), b) }
 
 pub fn later(a: Version, b: Version) -> Version {
+  claim result == a or result == b
+  claim every fix: Version {
+    is_before(result, fix) == (is_before(a, fix) and is_before(b, fix))
+  }
+
   if is_before(a, b) { b } else { a }
 }
