@@ -5,7 +5,7 @@ import server/verbs { Verbs }
 import ./access { Viewer }
 import ./findings { FindingView }
 import ./names { MachineName, Name }
-import ./state { database, State }
+import ./state { database, FindingKey, Machine, State }
 import ./updates { Counts, Group, Overdue, Plan, Update }
 
 const max_listed = 50
@@ -56,25 +56,100 @@ fn list(caller: SignedIn<Text>, request: Request, wanted: Wanted) -> OverdueList
   })
 }
 
+// The finding is overdue, and is on a machine that the viewer may see and has asked about.
+spec fn belongs_in_list(
+  state: State,
+  viewer: Viewer,
+  owner: Name?,
+  now: Moment,
+  key: FindingKey,
+) -> Bool {
+  state.machines.row(key.0) is some(machine)
+    and viewer.sees(machine)
+    and (owner is none or machine.owner == owner)
+    and is_overdue(state, machine, now, key)
+}
+
+spec fn is_overdue(state: State, machine: Machine, now: Moment, key: FindingKey) -> Bool {
+  opaque
+  state.findings.row(key) is some(found)
+    and state.standing(key, found, machine, now).status is :overdue
+}
+
+spec fn is_as_stored(state: State, now: Moment, late: Overdue) -> Bool {
+  opaque
+  state.machines.row(late.key.0) is some(machine)
+    and state.findings.row(late.key) is some(found)
+    and late.severity == found.latest.severity
+    and late.fixed_in == found.latest.fixed_in
+    and late.deadline == state.standing(late.key, found, machine, now).deadline
+}
+
 fn plan_for(state: State, viewer: Viewer, owner: Name?, now: Moment) -> Plan {
+  claim result.max_listed == max_listed
+  claim every key: FindingKey {
+    result.times_added(key) == if belongs_in_list(state, viewer, owner, now, key) { 1 } else { 0 }
+  }
+
+  claim every late in result.added { is_as_stored(state, now, late) }
+
   var plan = Plan(max_listed)
-  for machine_row in state.machines.all() {
-    machine = machine_row.value()
-    if not viewer.sees(machine) or (owner is not none and machine.owner != owner) { continue }
-    for row in state.findings.all_with_key(it => it.open_on, machine_row.key()) {
-      (key, found) = (row.key(), row.value())
-      stands = state.standing(key, found, machine, now)
-      if stands.status is not :overdue { continue }
-      plan.add(Overdue {
-        key,
-        severity: found.latest.severity,
-        deadline: stands.deadline,
-        fixed_in: found.latest.fixed_in,
-      })
+  for row in state.machines.all() {
+    invariant every key: FindingKey {
+      plan.times_added(key)
+        == if belongs_in_list(state, viewer, owner, now, key) and not _rest.rows_left().has(key.0) {
+          1
+        } else {
+          0
+        }
     }
+
+    machine = row.value()
+    if not viewer.sees(machine) or (owner is not none and machine.owner != owner) { continue }
+    add_overdue(edit plan, state, row.key(), machine, now)
   }
 
   plan
+}
+
+fn add_overdue(edit plan: Plan, state: State, name: MachineName, machine: Machine, now: Moment) {
+  proved require state.machines.row(name) == machine
+  proved require every late in plan.added { is_as_stored(state, now, late) }
+  claim every late in plan.added { is_as_stored(state, now, late) }
+  claim every key: FindingKey {
+    plan.times_added(key)
+      == (old plan).times_added(key)
+        + if key.0 == name and is_overdue(state, machine, now, key) { 1 } else { 0 }
+  }
+
+  for row in state.findings.all_with_key(it => it.open_on, name) {
+    invariant every other in plan.added { is_as_stored(state, now, other) }
+    invariant every key: FindingKey {
+      plan.times_added(key)
+        == (old plan).times_added(key)
+          + if key.0 == name
+              and is_overdue(state, machine, now, key)
+              and not _rest.rows_left().has(key) {
+                1
+              } else {
+                0
+              }
+    }
+
+    (key, found) = (row.key(), row.value())
+    prove key.0 == name and state.findings.row(key) == found
+    stands = state.standing(key, found, machine, now)
+    if stands.status is not :overdue { continue }
+    late = Overdue {
+      key,
+      severity: found.latest.severity,
+      deadline: stands.deadline,
+      fixed_in: found.latest.fixed_in,
+    }
+
+    prove is_as_stored(state, now, late) and is_overdue(state, machine, now, late.key)
+    plan.add(late)
+  }
 }
 
 fn update_view(state: State, update: Update, now: Moment) -> UpdateView {

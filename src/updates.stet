@@ -38,6 +38,7 @@ spec fn Overdue.is_as_urgent_as(self, other: Overdue) -> Bool {
 
 // It counts each of the findings once, and lists as many as it may of the most urgent, in order.
 pub spec fn Group.is_of(self, findings: [Overdue], max_listed: Int) -> Bool {
+  opaque
   @counts.are_of(findings)
     and @most_urgent.size == min(findings.size, max_listed)
     and (every late: Overdue { @most_urgent.count_of(late) <= findings.count_of(late) })
@@ -101,6 +102,7 @@ pub data Update {
 // It's the update of just these findings, and takes each of their machines to the lowest version
 // that fixes all of that machine's.
 pub spec fn Update.is_of(self, findings: [Overdue], max_listed: Int) -> Bool {
+  opaque
   @clears.is_of(findings, max_listed)
     and (every late in findings {
       @earliest_deadline <= late.deadline
@@ -157,11 +159,16 @@ pub type Plan {
     }
   }
 
+pub spec fn Plan.times_added(self, key: FindingKey) -> Int { @added.count(late => late.key == key) }
+
 // Each group lists up to `max_listed` of its findings.
 pub fn Plan.new(max_listed: Size) -> Plan { Plan { max_listed } }
 
 pub fn Plan.add(edit self, late: Overdue) {
   claim @added == old @added + [late]
+  claim every key: FindingKey {
+    @times_added(key) == (old self).times_added(key) + if key == late.key { 1 } else { 0 }
+  }
 
   spec before = @added
   @added = proof_only(@added + [late])
