@@ -29,6 +29,7 @@
 - **A new policy or exposure** applies to every deadline at once. A new `return_days` or `max_exception_days` applies only to later reports and grants.
 - **A finding is overdue** from just after its deadline. An exception ends at the instant that it expires, and never moves the deadline.
 - **An exception** is granted only for an open finding. It doesn't apply while the severity or exposure is worse than when it was granted. It lasts through a closing and a return, and after its approver's key is revoked.
+- **A finding's history** names each event's report only to admins and approvers, since the id depends on every machine in that report.
 - **Admins** can't grant exceptions or submit reports, though they can issue keys that do.
 - **An update** is for one package, and names for each machine the lowest version that fixes all of its overdue findings that have a fix. Ties between updates go by earliest deadline, and then by name.
 - **Each group in the overdue list** counts all of its findings, and lists the 50 most urgent. `GET /findings?status=overdue` has the rest.

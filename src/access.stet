@@ -70,6 +70,9 @@ pub fn Viewer.sees(self, machine: Machine) -> Bool {
   }
 }
 
+// A report's id is a hash of all that it says, so it could confirm a guess about others' machines.
+pub fn Viewer.sees_report_ids(self) -> Bool { @only_owner is none }
+
 // Someone else's machine gets 404, as if it didn't exist.
 pub fn machine(state: State, viewer: Viewer, name: MachineName) -> Machine {
   found = error.found(state.machines.get(name))

@@ -135,12 +135,13 @@ fn show_history(
   wanted: paging.Wanted,
 ) -> paging.Page<EventView> {
   database.read(request, state => {
-    _ = access.finding(state, access.viewer_for(caller), id)
+    viewer = access.viewer_for(caller)
+    _ = access.finding(state, viewer, id)
     paging.of(state.events.all().under(id).page(wanted.from, wanted.limit, (_, event) => {
       EventView {
         at: event.at,
         by: event.source.by,
-        report: event.source.report,
+        report: if viewer.sees_report_ids() { event.source.report } else { none },
         change: event.change,
       }
     }))

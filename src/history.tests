@@ -34,6 +34,11 @@ test "a finding's history has each change once, with who made it" with scenarios
     expect events.text_at("items.0.report") == opening.text_at("id")
     expect events.text_at("items.2.by") == "scanner:nightly"
     expect events.text_at("items.8.by") == "approver:val"
-    expect signed_in("ann", "owner").get("{path}/history").status() == 404
+
+    ann = signed_in("ann", "owner")
+    expect ann.get("{path}/history").status() == 404
+    _ = scenes.describe("web", "ann", "internet")
+    own = ann.get("{path}/history")
+    expect own.int_at("items.size") == 9 and not own.contains(opening.text_at("id"))
   })
 }
