@@ -7,7 +7,7 @@ import server/config
 import server/http { SignedIn }
 import ./finding { Finding }
 import ./names { MachineName }
-import ./state { database, FindingKey, Machine, State }
+import ./state { database, FindingKey, Machine, State, finding_id }
 
 // The server library knows a role by its number. No role includes another.
 pub table Role | number: Int {
@@ -33,6 +33,10 @@ table may(role: Role, action: Action) -> Bool {
 }
 
 pub fn allows(role_number: Int, action: Action) -> Bool {
+  claim if action is :grant_exceptions { result == (role_number == Role.approver.number) }
+  claim if action is :submit_reports { result == (role_number == Role.scanner.number) }
+  claim if action is :administer { result == (role_number == Role.admin.number) }
+
   Role.all.any(role => role.number == role_number and may(role, action))
 }
 
@@ -54,9 +58,25 @@ pub fn sign_in(admins: config.Tokens, request: http.SignInRequest) -> auth.SignI
 }
 
 // Someone who may read about machines. With no `only_owner`, they see every machine.
-pub check Viewer { only_owner: Text? }
+pub check Viewer { pub readonly only_owner: Text? }
+
+// Rule 7, as claims state it. It doesn't call `sees`, or a mistake there would change the rule too.
+pub spec fn Viewer.may_know_of(self, state: State, name: MachineName) -> Bool {
+  state.machines.row(name) is some(machine)
+    and (@only_owner is none or machine.owner == @only_owner)
+}
 
 pub fn viewer_for(caller: SignedIn<Text>) -> Viewer {
+  spec is_staff = caller.role == Role.admin.number or caller.role == Role.approver.number
+  claim succeeds == (is_staff or caller.role == Role.owner.number)
+  claim if succeeds {
+    if is_staff {
+      result.only_owner is none
+    } else {
+      result.only_owner is some(name) and caller.id == "owner:" + name
+    }
+  }
+
   permit(caller, :see_own)
   if allows(caller.role, :see_all) { return Viewer { only_owner: none } }
   name = caller.id.strip_prefix("owner:") else panic("an owner's id begins with their role")
@@ -75,12 +95,23 @@ pub fn Viewer.sees_report_ids(self) -> Bool { @only_owner is none }
 
 // Someone else's machine gets 404, as if it didn't exist.
 pub fn machine(state: State, viewer: Viewer, name: MachineName) -> Machine {
+  claim succeeds == viewer.may_know_of(state, name)
+  claim if succeeds { state.machines.row(name) == result }
+
   found = error.found(state.machines.get(name))
   if not viewer.sees(found) { fail error.not_found() }
   found
 }
 
 pub fn finding(state: State, viewer: Viewer, id: Str) -> (FindingKey, Finding, Machine) {
+  claim if succeeds {
+    (key, found, host) = result
+    viewer.may_know_of(state, key.0)
+      and finding_id(key) == id
+      and state.findings.row(key) == found
+      and state.machines.row(key.0) == host
+  }
+
   (key, found) = error.found(state.findings.find(it => it.id, id))
   (key, found, machine(state, viewer, key.0))
 }

@@ -2,7 +2,7 @@
 import json { Json }
 import server/http { Request, SignedIn }
 import server/verbs { Verbs }
-import ./access
+import ./access { Viewer }
 import ./finding { Finding }
 import ./history { Change }
 import ./names { MachineName, Name, PackageName, Vulnerability }
@@ -28,7 +28,7 @@ pub data ExceptionView {
 pub data FindingView {
   id: Text,
   machine: MachineName,
-  package: Text,
+  package: PackageName,
   vulnerability: Vulnerability,
   owner: Text?,
   exposure: Exposure,
@@ -94,36 +94,60 @@ data Search is http.Query {
 
 fn list(caller: SignedIn<Text>, request: Request, search: Search) -> paging.Page<FindingView> {
   now = Clock.now()
-  database.read(request, state => {
-    viewer = access.viewer_for(caller)
-    rows = if search.machine is some(name) {
-      state.findings.all().under(name)
-    } else {
-      state.findings.all()
-    }
+  database.read(request, state => list_for(state, access.viewer_for(caller), search, now))
+}
 
-    paging.of(rows.page(search.from, search.limit, (key, found) => {
-      (_, package, vulnerability) = key
-      machine = state.machine_of(key)
-      is_wanted = viewer.sees(machine)
-        and matches(search.owner, machine.owner)
-        and matches(search.package, package)
-        and matches(search.vulnerability, vulnerability)
-        and matches(search.severity, found.latest.severity)
-        and matches(search.status, state.standing(key, found, machine, now).status)
-      if is_wanted { some(view(state, key, found, machine, now)) } else { none }
-    }))
+fn list_for(state: State, viewer: Viewer, search: Search, now: Moment) -> paging.Page<FindingView> {
+  claim if state.has_every_machine() {
+    every item in result.items {
+      key: FindingKey = (item.machine, item.package, item.vulnerability)
+      viewer.may_know_of(state, item.machine)
+        and state.findings.row(key) is some(found)
+        and state.machines.row(item.machine) is some(machine)
+        and item == view(state, key, found, machine, now)
+    }
+  }
+
+  rows = if search.machine is some(name) {
+    state.findings.all().under(name)
+  } else {
+    state.findings.all()
+  }
+
+  page = rows.page(search.from, search.limit, (key, found) => {
+    (_, package, vulnerability) = key
+    machine = state.machine_of(key)
+    is_wanted = viewer.sees(machine)
+      and matches(search.owner, machine.owner)
+      and matches(search.package, package)
+      and matches(search.vulnerability, vulnerability)
+      and matches(search.severity, found.latest.severity)
+      and matches(search.status, state.standing(key, found, machine, now).status)
+    if is_wanted { some((key, found, machine)) } else { none }
   })
+
+  prove if state.has_every_machine() {
+    every (key, found, machine) in page.items {
+      viewer.may_know_of(state, key.0)
+        and state.findings.row(key) == found
+        and state.machines.row(key.0) == machine
+    }
+  }
+
+  items = page.items.map(((key, found, machine)) => view(state, key, found, machine, now))
+  paging.Page { items, next: page.next }
 }
 
 fn matches<T: Equal + Copy>(filter: T?, value: T?) -> Bool { filter is none or filter == value }
 
 fn show(caller: SignedIn<Text>, request: Request, id: Str) -> FindingView {
   now = Clock.now()
-  database.read(request, state => {
-    (key, found, machine) = access.finding(state, access.viewer_for(caller), id)
-    view(state, key, found, machine, now)
-  })
+  database.read(request, state => show_to(state, access.viewer_for(caller), id, now))
+}
+
+pub fn show_to(state: State, viewer: Viewer, id: Str, now: Moment) -> FindingView {
+  (key, found, machine) = access.finding(state, viewer, id)
+  view(state, key, found, machine, now)
 }
 
 data EventView is Json { at: Moment, by: Text, report: Text?, change: Change }
@@ -134,16 +158,37 @@ fn show_history(
   id: Str,
   wanted: paging.Wanted,
 ) -> paging.Page<EventView> {
-  database.read(request, state => {
-    viewer = access.viewer_for(caller)
-    _ = access.finding(state, viewer, id)
-    paging.of(state.events.all().under(id).page(wanted.from, wanted.limit, (_, event) => {
-      EventView {
-        at: event.at,
-        by: event.source.by,
-        report: if viewer.sees_report_ids() { event.source.report } else { none },
-        change: event.change,
+  database.read(request, state => history_for(state, access.viewer_for(caller), id, wanted))
+}
+
+fn history_for(
+  state: State,
+  viewer: Viewer,
+  id: Str,
+  wanted: paging.Wanted,
+) -> paging.Page<EventView> {
+  claim if succeeds {
+    any key: FindingKey { finding_id(key) == id and viewer.may_know_of(state, key.0) }
+  }
+
+  claim if succeeds {
+    every item in result.items {
+      (item.report is none or viewer.only_owner is none) and any number: Int {
+        state.events.row((id, number)) is some(event)
+          and (item.at, item.by, item.change) == (event.at, event.source.by, event.change)
       }
-    }))
+    }
+  }
+
+  _ = access.finding(state, viewer, id)
+  page = state.events.all().under(id).page(wanted.from, wanted.limit, (key, event) => (key, event))
+  prove every (key, event) in page.items { key.0 == id and state.events.row(key) == event }
+  items = page.items.map(((_, event)) => EventView {
+    at: event.at,
+    by: event.source.by,
+    report: if viewer.sees_report_ids() { event.source.report } else { none },
+    change: event.change,
   })
+
+  paging.Page { items, next: page.next }
 }

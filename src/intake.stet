@@ -14,6 +14,7 @@ pub fn receive(edit state: State, id: Str, scan: Scan, scanner: Str, now: Moment
   claim state.reports.has(id)
   claim result or identical(state, old state)
   claim if (old state).is_settled() { state.is_settled() }
+  claim if (old state).has_every_machine() { state.has_every_machine() }
 
   // A new report is applied whole, as of when it was scanned.
   claim if result {
@@ -48,6 +49,7 @@ pub fn receive(edit state: State, id: Str, scan: Scan, scanner: Str, now: Moment
 fn apply(edit state: State, at: Moment, scanned: MachineScan, source: Source, edit tally: Tally) {
   proved require scanned.has_no_repeats()
   claim if (old state).is_settled() { state.is_settled() }
+  claim if (old state).has_every_machine() { state.has_every_machine() }
   claim every key: FindingKey {
     if key.0 == scanned.name {
       matching.is_applied_to(old state, state, at, scanned, key)

@@ -2,11 +2,11 @@
 import json { Json }
 import server/http { Request, Response, SignedIn }
 import server/verbs { Verbs }
-import ./access
+import ./access { Viewer }
 import ./names { MachineName, Name }
 import ./paging
 import ./risk { Exposure }
-import ./state { database, Machine }
+import ./state { database, Machine, State }
 
 pub fn add_routes(edit router: http.Router<Text>) {
   router.read("GET /machines", list)
@@ -26,12 +26,19 @@ fn list(
   request: Request,
   wanted: paging.Wanted,
 ) -> paging.Page<MachineView> {
-  database.read(request, state => {
-    viewer = access.viewer_for(caller)
-    paging.of(state.machines.all().page(wanted.from, wanted.limit, (name, machine) => {
-      if viewer.sees(machine) { some(view(name, machine)) } else { none }
-    }))
-  })
+  database.read(request, state => list_for(state, access.viewer_for(caller), wanted))
+}
+
+fn list_for(state: State, viewer: Viewer, wanted: paging.Wanted) -> paging.Page<MachineView> {
+  claim every item in result.items {
+    viewer.may_know_of(state, item.name)
+      and state.machines.row(item.name) is some(machine)
+      and item == view(item.name, machine)
+  }
+
+  paging.of(state.machines.all().page(wanted.from, wanted.limit, (name, machine) => {
+    if viewer.sees(machine) { some(view(name, machine)) } else { none }
+  }))
 }
 
 fn show(caller: SignedIn<Text>, request: Request, name: MachineName) -> MachineView {

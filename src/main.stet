@@ -14,6 +14,7 @@ import ./keys
 import ./machines
 import ./overdue
 import ./policy
+import ./privacy
 import ./reports
 import ./state { database }
 

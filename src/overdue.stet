@@ -64,8 +64,8 @@ spec fn belongs_in_list(
   now: Moment,
   key: FindingKey,
 ) -> Bool {
-  state.machines.row(key.0) is some(machine)
-    and viewer.sees(machine)
+  viewer.may_know_of(state, key.0)
+    and state.machines.row(key.0) is some(machine)
     and (owner is none or machine.owner == owner)
     and is_overdue(state, machine, now, key)
 }

@@ -109,6 +109,15 @@ pub spec fn State.is_settled(self) -> Bool {
 
 pub proof fn new_state_is_settled() { claim State {}.is_settled() }
 
+// The overdue list goes machine by machine, so it would miss a finding whose machine wasn't stored.
+pub spec fn State.has_every_machine(self) -> Bool {
+  every key: FindingKey {
+    @findings.row(key) is none or @machines.row(key.0) is not none
+  }
+}
+
+pub proof fn new_state_has_every_machine() { claim State {}.has_every_machine() }
+
 pub State is saved_state.Stored {
   // A key may be revoked while a request that used it is still running.
   fn check_caller(self, user: saved_state.AppUser, _now: Moment) {
@@ -172,6 +181,7 @@ pub State is saved_state.Stored {
     // Only the tests that break a rule on purpose skip the proof.
     if not tx.skips_proof {
       proved require if before.is_settled() { after.is_settled() }
+      proved require if before.has_every_machine() { after.has_every_machine() }
     }
   }
 }
