@@ -156,7 +156,8 @@ pub State is saved_state.Stored {
         or coverage.read(machine, covered => covered.checked_at(package) == found.closed_at) == true
     })
 
-    tx.guard_rule("a finding ends only by a later scan of its place", closed_by_scan)
+    kept_closing = tx.keeps_rule("a finding ends only by a later scan of its place", closed_by_scan)
+    proved require kept_closing
 
     keeps_age = findings.all_changes(before.findings, (_, was, now) => {
       (some(known), some(found)) = (was, now) else return true
@@ -164,7 +165,9 @@ pub State is saved_state.Stored {
         or (known.closed_at is some(closed) and found.first_seen - closed > policy.return_period())
     })
 
-    tx.guard_rule("a finding keeps its age unless it was gone for the whole period", keeps_age)
+    kept_ages =
+      tx.keeps_rule("a finding keeps its age unless it was gone for the whole period", keeps_age)
+    proved require kept_ages
 
     approved = exceptions.all_changes(before.exceptions, (_, _, now) => {
       access.allows(tx.role, :grant_exceptions)
@@ -176,7 +179,8 @@ pub State is saved_state.Stored {
 
     is_fixed = events.all_old_rows(before.events, _ => false)
       and reports.all_old_rows(before.reports, _ => false)
-    tx.guard_rule("history and receipts are never rewritten", is_fixed)
+    kept_history = tx.keeps_rule("history and receipts are never rewritten", is_fixed)
+    proved require kept_history
 
     // Only the tests that break a rule on purpose skip the proof.
     if not tx.skips_proof {
