@@ -1,3 +1,5 @@
+import random
+
 fn read(text: Str) -> Scan { Scan.of(json.decode_strict<SentReport>(text)) }
 
 const plain = `
@@ -63,4 +65,45 @@ test "a known report has the id that earlier releases gave it" {
     `
 
   expect read(unusual).id() == "0a75b08b6a8f5987a56d714d7ab8cfc31950aee881a25d6ef6840b059e802afd"
+}
+
+type Few = Int where 0 <= it < 3
+
+data Line {
+  machine: Few,
+  package: Few,
+  version: Few,
+  flaw: (Few, Severity, Few?)?,
+  all_packages: Bool,
+}
+
+// "v1.0" and "1.0" are two spellings of one version, so only their text can settle a tie.
+const spellings: List<Version> = ["1.0", "v1.0", "1.10"]
+
+fn scan_of(lines: [Line]) -> Scan {
+  machines = lines.map(line => {
+    var problems = List<SentProblem>()
+    if line.flaw is some((id, severity, fix)) {
+      fixed_in = fix.map(at => spellings[at])
+      problems.push(SentProblem { id: Vulnerability("CVE-{id}"), severity, fixed_in })
+    }
+
+    package = SentPackage { name: "p{line.package}", version: spellings[line.version], problems }
+    SentMachine {
+      name: MachineName("m{line.machine}"),
+      all_packages: line.all_packages,
+      packages: [package],
+    }
+  })
+
+  Scan.of(SentReport { scanned_at: Moment.epoch(), machines })
+}
+
+test "any report keeps its id when its entries are shuffled and repeated" (
+  lines: List<Line>,
+  seed: u64,
+) {
+  var rng = random.new(seed), shuffled = lines + lines.first_items(2)
+  rng.shuffle(edit shuffled)
+  expect scan_of(shuffled).id() == scan_of(lines).id()
 }
