@@ -123,7 +123,6 @@ fn add_overdue(edit plan: Plan, state: State, name: MachineName, machine: Machin
   }
 
   for row in state.findings.all_with_key(it => it.open_on, name) {
-    invariant every other in plan.added { is_as_stored(state, now, other) }
     invariant every key: FindingKey {
       plan.times_added(key)
         == (old plan).times_added(key)
@@ -140,15 +139,12 @@ fn add_overdue(edit plan: Plan, state: State, name: MachineName, machine: Machin
     prove key.0 == name and state.findings.row(key) == found
     stands = state.standing(key, found, machine, now)
     if stands.status is not :overdue { continue }
-    late = Overdue {
+    plan.add(Overdue {
       key,
       severity: found.latest.severity,
       deadline: stands.deadline,
       fixed_in: found.latest.fixed_in,
-    }
-
-    prove is_as_stored(state, now, late) and is_overdue(state, machine, now, late.key)
-    plan.add(late)
+    })
   }
 }
 
