@@ -18,7 +18,7 @@
 
 ## Other rules
 - **Later** goes by `scanned_at`, and not by arrival. Of two scans at one instant, the one that sees the flaw wins, with the worse severity.
-- **A late report** never overrules a newer scan. If only it saw a flaw, the finding opens and closes at once, as of the newest scan of that place. It makes a finding older if it joins a run of sightings, each within the return period of the next, that leads up to the finding's age. Nothing that's late makes a finding younger.
+- **A late report** never overrules a newer scan. If only it saw a flaw, the finding opens and closes at once, as of the newest scan of that place. It makes a finding older if it joins a run of sightings, each within the return period of the next, that leads up to the finding's age. It never makes an open finding younger.
 - **A wrong clock** gets the whole report refused: `scanned_at` can't be over 5 minutes ahead, or before 2000. So does any bad or unknown field.
 - **The same report** means the same time, places and problems, whatever their order or sender. A repeat gets the first receipt, for good.
 - **Names.** Machines' and flaws' names ignore case, and packages' don't. A package's version isn't part of a finding's place, so an update that leaves the flaw leaves its age.
