@@ -40,6 +40,23 @@ test "an owner's overdue findings are grouped by update, with a version for each
   })
 }
 
+test "an update goes to the later of two fixes, as their own package system orders them"
+    with scenarios {
+  (earlier, later) = each(
+    ("17+35-1", "17.0.1+12-1"),
+    ("3.11.0~b3-1", "3.11.0~rc1-1"),
+    ("13.4.20-canary.13", "13.4.20"),
+    ("11.0.0-M21", "11.0.0"),
+    ("3.10.0b1", "3.10.0"),
+  )
+
+  with_server(() => {
+    flaws = ["web app CVE-1 high {earlier}", "web app CVE-2 critical {later}"]
+    _ = submit(signed_in("nightly", "scanner"), days_ago(40), flaws)
+    expect admin().get("/overdue").text_at("updates.0.versions.0.update_to") == later
+  })
+}
+
 test "the security team sees every machine, or one owner's" with scenarios {
   with_fleet((scanner, ann) => {
     expect admin().get("/overdue").int_at("overdue.total") == 7
