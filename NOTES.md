@@ -33,4 +33,4 @@
 - **Admins** can't grant exceptions or submit reports, though they can issue keys that do.
 - **An update** is for one package, and names for each machine the lowest version that fixes all of its overdue findings that have a fix. Ties between updates go by earliest deadline, and then by name.
 - **Each group in the overdue list** counts all of its findings, and lists the 50 most urgent. `GET /findings?status=overdue` has the rest.
-- **Versions** have one order, which follows the usual Debian, RPM and semantic forms. A prerelease needs a `~`, or a word such as `rc` or `beta`, so `2.0b1` counts as after `2.0`.
+- **Versions** have one order, which follows the usual Debian, RPM, semantic, Python and Maven forms. A prerelease needs a `~`, a common word such as `rc`, `beta` or `canary`, or `a`, `b` or `M` before a number. Any other ending, as in `2.0-1` or `2.0-r1`, counts as after `2.0`, and so does `2.0.0rc1`.

@@ -1,14 +1,18 @@
 // The order of package versions. Scanners don't say which scheme a version follows, so this is one
-// order that agrees with Debian, RPM and semantic versions in their usual forms.
+// order that agrees with Debian, RPM, semantic, Python and Maven versions in their usual forms.
 import ./names
 
 pub type Version = Text
   where names.is_label(it), "must be one line of 1 to 255 bytes, with no space at either end"
 
-// In the order in which they sort, so 1.2~rc1 < 1.2 < 1.2-5 < 1.2a < 1.2.1.
-type Kind = prerelease | end | revision | word | number
+// In the order in which they sort, so 1.2~rc1 < 1.2 < 1.2-5 < 1.2a < 1.2+5 < 1.2.1.
+type Kind = prerelease | end | revision | word | addition | number
 
-const prerelease_words = ["alpha", "beta", "dev", "pre", "preview", "rc", "snapshot"]
+const prerelease_words = [
+  "alpha", "beta", "canary", "cr", "dev", "ea", "next", "nightly", "pre", "preview", "rc",
+  "snapshot",
+]
+
 const digits = ascii_set_where(c => c.is_digit())
 const letters = ascii_set_where(c => c.is_letter())
 
@@ -21,6 +25,16 @@ fn mark(kind: Kind, text: Str = "") -> Part { (Int(kind), 0, text) }
 fn number(text: Str) -> Part {
   significant = text[text.skip(0, "0")..]
   (Int(Kind.number), significant.size, significant)
+}
+
+// A letter alone begins a prerelease only before a number, as in 2.0b1 or 2.0-M1, and not in
+// OpenSSL's 1.1.1b or Cisco's 15.7(3)M8.
+fn is_prerelease(before: Str, word: Str, after: Str) -> Bool {
+  if word is "a" | "b" | "m" {
+    return after.skip(0, digits) > 0 and not before.ends_with(")")
+  }
+
+  prerelease_words.has(word)
 }
 
 fn parts(version: Version) -> List<Part> {
@@ -39,13 +53,22 @@ fn parts(version: Version) -> List<Part> {
     } else if text[at].is_letter() {
       at = text.skip(at, letters)
       word = text[start..at]
-      is_prerelease = prerelease_words.has(word)
-
-      // The dash in 1.2-rc1 doesn't begin a revision.
-      if is_prerelease and found.last() == some(mark(:revision)) { _ = found.pop() }
-      found.push(mark(if is_prerelease { :prerelease } else { :word }, word))
+      if not is_prerelease(text[..start], word, text[at..]) {
+        found.push(mark(:word, word))
+      } else if found.last() == some(mark(:revision)) {
+        // The dash in 1.2-rc1 doesn't begin a revision.
+        found[found.size - 1] = mark(:prerelease, word)
+      } else {
+        // Python's 1.2.dev1 comes before its 1.2a1.
+        found.push(mark(:prerelease, if word == "dev" { "" } else { word }))
+      }
+    } else if text[at] is '~' | '+' {
+      // The sign says what the word after it is, so ~git is a prerelease and +b1 isn't.
+      at = text.skip(at + 1, letters)
+      found.push(
+        mark(if text[start] == '~' { :prerelease } else { :addition }, text[start + 1..at])
+      )
     } else {
-      if text[at] == '~' { found.push(mark(:prerelease)) }
       if text[at] == '-' { found.push(mark(:revision)) }
       at += 1
     }

@@ -84,12 +84,12 @@ test "a letter and a number that begin a patch come after the release" {
   expect_scheme([["15.7(3)M", "15.8(3)M"], ["", "8", "10"]])
 }
 
-type Piece = Int where 0 <= it < 11
+type Piece = Int where 0 <= it < 12
 
 fn version_of(pieces: [Piece]) -> Version {
   "1"
     + pieces.first_items(20)
-      .map(at => ["0", "1", "9", ".", "-", "~", ":", "a", "rc", "+", " é"][at])
+      .map(at => ["0", "1", "9", ".", "-", "~", ":", "a", "dev", "rc", "+", " é"][at])
       .join("")
 }
 
