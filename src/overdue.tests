@@ -57,6 +57,37 @@ test "an update goes to the later of two fixes, as their own package system orde
   })
 }
 
+// The overdue list of a machine on which a package's versions 1.0 and 2.0 have the same flaw.
+fn list_with_two_copies(older: Str, newer: Str) -> Reply {
+  copies = [("1.0", older), ("2.0", newer)].map(((version, rating)) => {
+    "\{\"name\":\"lib\",\"version\":\"{version}\",\"problems\":[\{\"id\":\"CVE-1\",{rating}}]}"
+  })
+
+  machine = "\{\"name\":\"web\",\"packages\":[{copies.join(",")}]}"
+  body = "\{\"scanned_at\":\"{days_ago(40)}\",\"machines\":[{machine}]}"
+  expect signed_in("nightly", "scanner").post("/reports", body).status() == 201
+  admin().get("/overdue")
+}
+
+test "an update fixes both installed copies, though the milder needs the later fix" with scenarios {
+  with_server(() => {
+    reply = list_with_two_copies(
+      `"severity":"critical","fixed_in":"1.5"`,
+      `"severity":"high","fixed_in":"2.5"`,
+    )
+
+    expect reply.int_at("updates.0.clears.critical") == 1
+    expect reply.text_at("updates.0.versions.0.update_to") == "2.5"
+  })
+}
+
+test "an old copy's fix isn't offered while a newer copy has none" with scenarios {
+  with_server(() => {
+    reply = list_with_two_copies(`"severity":"high","fixed_in":"1.5"`, `"severity":"high"`)
+    expect reply.int_at("updates.size") == 0 and reply.int_at("without_fix.counts.high") == 1
+  })
+}
+
 test "the security team sees every machine, or one owner's" with scenarios {
   with_fleet((scanner, ann) => {
     expect admin().get("/overdue").int_at("overdue.total") == 7
