@@ -7,6 +7,29 @@ import ./versions { Version }
 // What a scan says about a flaw.
 pub data Sighting { severity: Severity, installed: Version, fixed_in: Version? }
 
+// If this copy has no fix, the most that an update can do is to replace it with a later version.
+spec fn Sighting.is_cleared_by(self, version: Version) -> Bool {
+  match @fixed_in {
+    some(fix) => not versions.is_before(version, fix)
+    none => versions.is_before(@installed, version)
+  }
+}
+
+// Its fix is one of the copies' that clears them all, and it has none only if there's no such fix.
+pub spec fn Sighting.has_fix_for(self, is_copy: fn(Sighting) -> Bool) -> Bool {
+  match @fixed_in {
+    some(fix) => (any seen: Sighting { is_copy(seen) and seen.fixed_in == fix })
+      and every seen: Sighting {
+        if is_copy(seen) { seen.is_cleared_by(fix) }
+      }
+    none => every seen: Sighting {
+      if is_copy(seen) and seen.fixed_in is some(fix) {
+        any other: Sighting { is_copy(other) and not other.is_cleared_by(fix) }
+      }
+    }
+  }
+}
+
 fn Sighting.is_milder_than(self, other: Sighting) -> Bool {
   if @severity != other.severity { return @severity.rank < other.severity.rank }
   if @fixed_in == other.fixed_in { return versions.is_before(other.installed, @installed) }
@@ -162,6 +185,7 @@ pub fn Finding.seen(self, at: Moment, sighting: Sighting, return_period: Period)
   claim if at < @last_seen { result.latest == @latest }
   claim if at == @last_seen {
     result.latest.severity.rank == max(@latest.severity.rank, sighting.severity.rank)
+      and result.latest.has_fix_for(seen => seen == @latest or seen == sighting)
   }
 
   if at < @last_seen { return @backdated(at, return_period) }

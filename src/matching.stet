@@ -85,13 +85,14 @@ pub spec fn follows_sighting(
     else return found
       == Finding { latest: seen, first_seen: at, last_seen: at, closed_at: found.closed_at }
 
-  has_newest_severity(known, found, at, seen)
+  has_newest_rating(known, found, at, seen)
     and has_age(known, found, at, period)
     and found.remembers(known, at, period)
 }
 
-// The newest sighting sets the severity, and of two at one instant, the worse does.
-spec fn has_newest_severity(known: Finding, found: Finding, at: Moment, seen: Sighting) -> Bool {
+// The newest sighting sets the severity and the fix. Two at one instant give the worse severity,
+// and a fix that clears both.
+spec fn has_newest_rating(known: Finding, found: Finding, at: Moment, seen: Sighting) -> Bool {
   found.last_seen == max(known.last_seen, at)
     and if at > known.last_seen {
       found.latest == seen
@@ -99,6 +100,7 @@ spec fn has_newest_severity(known: Finding, found: Finding, at: Moment, seen: Si
       found.latest == known.latest
     } else {
       found.latest.severity.rank == max(known.latest.severity.rank, seen.severity.rank)
+        and found.latest.has_fix_for(other => other == known.latest or other == seen)
     }
 }
 

@@ -27,6 +27,18 @@ pub spec fn SentMachine.rates(self, flaw: Flaw, severity: Severity) -> Bool {
   any package in @packages { package.rates(flaw, severity) }
 }
 
+pub spec fn SentMachine.says(self, flaw: Flaw, seen: Sighting) -> Bool {
+  any package in @packages {
+    package.name == flaw.0
+      and package.version == seen.installed
+      and any problem in package.problems {
+        problem.id == flaw.1
+          and problem.severity == seen.severity
+          and problem.fixed_in == seen.fixed_in
+      }
+  }
+}
+
 pub spec fn SentMachine.lists(self, name: PackageName) -> Bool {
   any package in @packages { package.name == name }
 }
@@ -49,7 +61,8 @@ pub spec fn MachineScan.has_no_repeats(self) -> Bool {
   }
 }
 
-// It covers just what the entries do, and has just their flaws, each at its worst severity.
+// It covers just what the entries do, and has just their flaws, each at its worst severity and with
+// a fix that clears every copy.
 pub spec fn MachineScan.is_merged_from(self, entries: [SentMachine]) -> Bool {
   @all_packages == (any entry in entries { entry.all_packages })
     and (every name: PackageName {
@@ -59,6 +72,11 @@ pub spec fn MachineScan.is_merged_from(self, entries: [SentMachine]) -> Bool {
       any entry in entries {
         entry.rates((problem.package, problem.vulnerability), problem.sighting.severity)
       }
+    })
+    and (every problem in @problems {
+      problem.sighting.has_fix_for(seen => any entry in entries {
+        entry.says((problem.package, problem.vulnerability), seen)
+      })
     })
     and every flaw: Flaw {
       every severity: Severity {
