@@ -22,7 +22,7 @@
 - **A wrong clock** gets the whole report refused: `scanned_at` can't be over 5 minutes ahead, or before 2000. So does any bad or unknown field.
 - **The same report** means the same time, places and problems, whatever their order or sender. A repeat gets the first receipt, for good.
 - **Names.** Machines' and flaws' names ignore case, and packages' don't. A package's version isn't part of a finding's place, so an update that leaves the flaw leaves its age.
-- **A package that's listed twice** has all the flaws of both entries. For one flaw, the worse severity counts, and then the higher fix.
+- **A package that's listed twice** has all the flaws of both entries. A flaw that's in both has the worse severity, and the later fix. It has no fix if a copy without one is already at that version or past it. The same goes for two scans at one instant.
 - **A return after the period** starts a new age, under the same id and history.
 - **An unknown machine** is added with no owner, as `internet`. Only admins and approvers see it until it's described.
 - **Nothing is deleted,** apart from keys and exceptions. To retire a machine, report it with `all_packages` and no packages.

@@ -30,20 +30,73 @@ pub spec fn Sighting.has_fix_for(self, is_copy: fn(Sighting) -> Bool) -> Bool {
   }
 }
 
-fn Sighting.is_milder_than(self, other: Sighting) -> Bool {
-  if @severity != other.severity { return @severity.rank < other.severity.rank }
-  if @fixed_in == other.fixed_in { return versions.is_before(other.installed, @installed) }
-  other_fix = other.fixed_in else return false
-  fix = @fixed_in else return true
-  versions.is_before(fix, other_fix)
+// It's opaque, so that the proofs about whole reports needn't look at versions.
+pub spec fn Sighting.has_fix_for_both(self, a: Sighting, b: Sighting) -> Bool {
+  opaque
+  @has_fix_for(seen => seen == a or seen == b)
 }
 
-// Chooses between two sightings from the same instant, whichever of them came first.
-pub fn worse(a: Sighting, b: Sighting) -> Sighting {
-  claim result == a or result == b
-  claim result.severity.rank == max(a.severity.rank, b.severity.rank)
+fn last_fix(copies: [Sighting]) -> Version? {
+  claim result is none or any seen in copies { seen.fixed_in == result }
+  claim every seen in copies {
+    if seen.fixed_in is some(fix) { result is some(last) and not versions.is_before(last, fix) }
+  }
 
-  if a.is_milder_than(b) { b } else { a }
+  var last: Version? = none
+  for seen in copies {
+    if seen.fixed_in is some(fix) { last = versions.later(last else fix, fix) }
+  }
+
+  last
+}
+
+// A copy with no fix is the hardest to clear, unless another's fix is later than it.
+fn hardest_to_clear(copies: [Sighting]) -> List<Sighting> {
+  last = last_fix(copies)
+  stuck = copies.filter(seen => {
+    seen.fixed_in is none and not (last is some(fix) and versions.is_before(seen.installed, fix))
+  })
+
+  if stuck.is_empty() { copies.filter(seen => seen.fixed_in == last) } else { stuck }
+}
+
+fn Sighting.is_milder_than(self, other: Sighting) -> Bool {
+  if @severity != other.severity { return @severity.rank < other.severity.rank }
+  versions.is_before(other.installed, @installed)
+}
+
+fn worst(copies: [Sighting]) -> Sighting {
+  proved require not copies.is_empty()
+  claim copies.has(result)
+  claim every seen in copies { seen.severity.rank <= result.severity.rank }
+
+  // This is what shows that a second sighting changes nothing.
+  claim if copies is [first, second] {
+    result == if first.is_milder_than(second) { second } else { first }
+  }
+
+  var found = copies[0]
+  for done, seen in copies {
+    invariant if done <= 1 { found == copies[0] }
+    invariant if done == 2 {
+      found == if copies[0].is_milder_than(copies[1]) { copies[1] } else { copies[0] }
+    }
+
+    if found.is_milder_than(seen) { found = seen }
+  }
+
+  found
+}
+
+// Joins what's said of one flaw at one instant, as when two versions of its package are installed.
+// The copy that's hardest to clear stands for them all, at the worst severity of any.
+pub fn combined(copies: [Sighting]) -> Sighting {
+  proved require not copies.is_empty()
+  claim any seen in copies { seen.severity == result.severity }
+  claim every seen in copies { seen.severity.rank <= result.severity.rank }
+  claim result.has_fix_for(seen => copies.has(seen))
+
+  Sighting { ..worst(hardest_to_clear(copies)), severity: worst(copies).severity }
 }
 
 // A time for which the flaw was there, too long before the present age to be part of it. It ends
@@ -180,16 +233,19 @@ pub fn Finding.seen(self, at: Moment, sighting: Sighting, return_period: Period)
   // A sighting that's too early to join the age leaves it alone.
   claim if @first_seen - at > return_period { result.first_seen == @first_seen }
 
-  // The newest scan sets the severity, and of two at one instant, the worse does.
+  // The newest scan sets the severity and the fix, and two at one instant both count.
   claim if at > @last_seen { result.latest == sighting }
   claim if at < @last_seen { result.latest == @latest }
   claim if at == @last_seen {
     result.latest.severity.rank == max(@latest.severity.rank, sighting.severity.rank)
-      and result.latest.has_fix_for(seen => seen == @latest or seen == sighting)
+      and result.latest.has_fix_for_both(@latest, sighting)
   }
 
   if at < @last_seen { return @backdated(at, return_period) }
-  if at == @last_seen { return Finding { ..self, latest: worse(@latest, sighting) } }
+  if at == @last_seen {
+    return Finding { ..self, latest: combined([@latest, sighting]) }
+  }
+
   if @closed_at is some(closed) and at >= closed {
     back = Finding {
       ..self,

@@ -75,16 +75,27 @@ test "a finding that the first release saved keeps all that it knew" {
     == closed().seen(on_day(52), high, period).seen(on_day(53), high, period).checked(on_day(54))
 }
 
-test "the worse of two sightings doesn't depend on their order" {
+test "the harder of two copies to fix stands for both, whichever comes first" {
   sightings = [
-    low,
+    Sighting { ..high, installed: "1.0.1", fixed_in: none },
     Sighting { ..high, fixed_in: none },
+    low,
     Sighting { ..high, installed: "1.0.1" },
     high,
     Sighting { ..high, fixed_in: "1.10" },
+    Sighting { ..low, fixed_in: "2.0" },
   ]
 
   for i, a in sightings {
-    for j, b in sightings { expect worse(a, b) == sightings[max(i, j)] }
+    for j, b in sightings {
+      severity = if a.severity is :high { a.severity } else { b.severity }
+      expect combined([a, b]) == Sighting { ..sightings[max(i, j)], severity }
+    }
   }
+}
+
+test "a fix doesn't count if a copy that already has that version is still flawed" {
+  (oldest, stuck) =
+    (Sighting { ..high, fixed_in: none }, Sighting { ..low, installed: "1.1", fixed_in: none })
+  expect combined([oldest, high, stuck]) == Sighting { ..stuck, severity: :high }
 }

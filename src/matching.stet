@@ -100,7 +100,7 @@ spec fn has_newest_rating(known: Finding, found: Finding, at: Moment, seen: Sigh
       found.latest == known.latest
     } else {
       found.latest.severity.rank == max(known.latest.severity.rank, seen.severity.rank)
-        and found.latest.has_fix_for(other => other == known.latest or other == seen)
+        and found.latest.has_fix_for_both(known.latest, seen)
     }
 }
 

@@ -18,24 +18,19 @@ pub SentReport is Json
 // A flaw in one package, on whichever machine is being described.
 pub type Flaw = (PackageName, Vulnerability)
 
-pub spec fn SentPackage.rates(self, flaw: Flaw, severity: Severity) -> Bool {
-  @name == flaw.0
-    and any problem in @problems { problem.id == flaw.1 and problem.severity == severity }
-}
-
-pub spec fn SentMachine.rates(self, flaw: Flaw, severity: Severity) -> Bool {
-  any package in @packages { package.rates(flaw, severity) }
-}
-
-pub spec fn SentMachine.says(self, flaw: Flaw, seen: Sighting) -> Bool {
-  any package in @packages {
-    package.name == flaw.0
-      and package.version == seen.installed
-      and any problem in package.problems {
+spec fn is_said(entries: [SentMachine], flaw: Flaw, seen: Sighting) -> Bool {
+  opaque
+  any entry in entries {
+    any package in entry.packages {
+      package.name == flaw.0 and any problem in package.problems {
         problem.id == flaw.1
-          and problem.severity == seen.severity
-          and problem.fixed_in == seen.fixed_in
+          and seen == Sighting {
+            severity: problem.severity,
+            installed: package.version,
+            fixed_in: problem.fixed_in,
+          }
       }
+    }
   }
 }
 
@@ -61,30 +56,32 @@ pub spec fn MachineScan.has_no_repeats(self) -> Bool {
   }
 }
 
-// It covers just what the entries do, and has just their flaws, each at its worst severity and with
-// a fix that clears every copy.
+// The entries have this flaw. It has the worst of their severities, and a fix that clears every
+// copy.
+spec fn Problem.is_merged_from(self, entries: [SentMachine]) -> Bool {
+  opaque
+  flaw: Flaw = (@package, @vulnerability)
+  (any seen: Sighting {
+    is_said(entries, flaw, seen) and seen.severity == @sighting.severity
+  })
+    and (every seen: Sighting {
+      if is_said(entries, flaw, seen) { seen.severity.rank <= @sighting.severity.rank }
+    })
+    and @sighting.has_fix_for(seen => is_said(entries, flaw, seen))
+}
+
+// It covers just what the entries do, and has just their flaws.
 pub spec fn MachineScan.is_merged_from(self, entries: [SentMachine]) -> Bool {
+  opaque
   @all_packages == (any entry in entries { entry.all_packages })
     and (every name: PackageName {
       @packages.has(name) == any entry in entries { entry.lists(name) }
     })
-    and (every problem in @problems {
-      any entry in entries {
-        entry.rates((problem.package, problem.vulnerability), problem.sighting.severity)
-      }
-    })
-    and (every problem in @problems {
-      problem.sighting.has_fix_for(seen => any entry in entries {
-        entry.says((problem.package, problem.vulnerability), seen)
-      })
-    })
+    and (every problem in @problems { problem.is_merged_from(entries) })
     and every flaw: Flaw {
-      every severity: Severity {
-        if any entry in entries { entry.rates(flaw, severity) } {
-          any problem in @problems {
-            (problem.package, problem.vulnerability) == flaw
-              and problem.sighting.severity.rank >= severity.rank
-          }
+      every seen: Sighting {
+        if is_said(entries, flaw, seen) {
+          any problem in @problems { (problem.package, problem.vulnerability) == flaw }
         }
       }
     }
@@ -121,103 +118,55 @@ pub fn Scan.of(report: SentReport) -> Scan {
   Scan { at: report.scanned_at, machines }
 }
 
-type Sightings = Map<Flaw, Sighting>
+// Every problem that the entries list, repeats included.
+fn problems_in(entries: [SentMachine]) -> List<Problem> {
+  claim every flaw: Flaw {
+    every seen: Sighting {
+      result.has(Problem { package: flaw.0, vulnerability: flaw.1, sighting: seen })
+        == is_said(entries, flaw, seen)
+    }
+  }
 
-// `after` is `before` with the ratings added, and keeps the worst for each flaw.
-spec fn keeps_worst(
-  before: Sightings,
-  after: Sightings,
-  rates: fn(Flaw, Severity) -> Bool,
-) -> Bool {
-  (every flaw: Flaw {
-    if after.get(flaw) is some(kept) {
-      before.get(flaw) == some(kept) or rates(flaw, kept.severity)
-    }
-  })
-    and every flaw: Flaw {
-      every severity: Severity {
-        if rates(flaw, severity) or before.get(flaw)?.severity == some(severity) {
-          after.get(flaw) is some(kept) and kept.severity.rank >= severity.rank
-        }
-      }
-    }
+  entries.flat_map(
+    entry => entry.packages.flat_map(package => package.problems.map(problem => Problem {
+      package: package.name,
+      vulnerability: problem.id,
+      sighting: Sighting {
+        severity: problem.severity,
+        installed: package.version,
+        fixed_in: problem.fixed_in,
+      },
+    }))
+  )
 }
 
-fn add_sightings(edit sightings: Sightings, package: SentPackage) {
-  claim keeps_worst(old sightings, sightings, (flaw, severity) => package.rates(flaw, severity))
-
-  for done, problem in package.problems {
-    invariant keeps_worst(old sightings, sightings, (flaw, severity) => {
-      package.name == flaw.0 and any other in package.problems[..done] {
-        other.id == flaw.1 and other.severity == severity
-      }
-    })
-
-    seen = Sighting {
-      severity: problem.severity,
-      installed: package.version,
-      fixed_in: problem.fixed_in,
-    }
-
-    key = (package.name, problem.id)
-    sightings[key] = if sightings.get(key) is some(other) {
-      finding.worse(other, seen)
-    } else {
-      seen
-    }
-  }
-}
-
-fn add_entry(edit packages: Set<PackageName>, edit sightings: Sightings, entry: SentMachine) {
-  claim every name: PackageName {
-    packages.has(name) == ((old packages).has(name) or entry.lists(name))
+fn merged_problem(
+  flaw: Flaw,
+  repeats: [Problem],
+  entries: ProofOnly<List<SentMachine>>,
+) -> Problem {
+  proved require not repeats.is_empty()
+  proved require every seen: Sighting {
+    is_said(entries, flaw, seen) == any problem in repeats { problem.sighting == seen }
   }
 
-  claim keeps_worst(old sightings, sightings, (flaw, severity) => entry.rates(flaw, severity))
+  claim (result.package, result.vulnerability) == flaw and result.is_merged_from(entries)
 
-  for done, package in entry.packages {
-    invariant keeps_worst(old sightings, sightings, (flaw, severity) => {
-      any other in entry.packages[..done] { other.rates(flaw, severity) }
-    })
-
-    packages.add(package.name)
-    add_sightings(edit sightings, package)
-  }
+  sighting = finding.combined(repeats.map(problem => problem.sighting))
+  Problem { package: flaw.0, vulnerability: flaw.1, sighting }
 }
 
 fn merged(name: MachineName, entries: [SentMachine]) -> MachineScan {
   claim result.name == name and result.has_no_repeats() and result.is_merged_from(entries)
 
-  var packages = Set<PackageName>(), sightings = Sightings()
-  for done, entry in entries {
-    invariant every package: PackageName {
-      packages.has(package) == any other in entries[..done] { other.lists(package) }
-    }
-
-    invariant every flaw: Flaw {
-      if sightings.get(flaw) is some(kept) {
-        any other in entries[..done] { other.rates(flaw, kept.severity) }
-      }
-    }
-
-    invariant every flaw: Flaw {
-      every severity: Severity {
-        if any other in entries[..done] { other.rates(flaw, severity) } {
-          sightings.get(flaw) is some(kept) and kept.severity.rank >= severity.rank
-        }
-      }
-    }
-
-    add_entry(edit packages, edit sightings, entry)
+  var problems = List<Problem>()
+  for flaw, repeats in problems_in(entries)
+      .group_by(problem => (problem.package, problem.vulnerability)) {
+    problems.push(merged_problem(flaw, repeats, proof_only(entries)))
   }
 
-  var problems = sightings.map(((package, vulnerability), sighting) => Problem {
-    package,
-    vulnerability,
-    sighting,
-  })
-
   problems.sort_by(problem => (problem.package, problem.vulnerability))
+  packages = Set.of(entries.flat_map(entry => entry.packages.map(package => package.name)))
   MachineScan {
     name,
     all_packages: entries.any(entry => entry.all_packages),
