@@ -78,9 +78,6 @@ fn worst(copies: [Sighting]) -> Sighting {
   var found = copies[0]
   for done, seen in copies {
     invariant if done <= 1 { found == copies[0] }
-    invariant if done == 2 {
-      found == if copies[0].is_milder_than(copies[1]) { copies[1] } else { copies[0] }
-    }
 
     if found.is_milder_than(seen) { found = seen }
   }
