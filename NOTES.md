@@ -2,8 +2,10 @@
 
 ## Open questions about the spec
 - **Does a change of severity or exposure restart the clock?** Here it doesn't. The deadline always counts from the first sighting, so an old finding that turns critical can be overdue at once.
-- **Whose scan may close a finding?** Here any scanner's. If two scanners disagree about a place, the finding closes and returns by turns, and keeps its age.
-- **Should an age be exact when reports arrive out of order?** Here it isn't always, as README.md says. That would take a record of every scan of every place, and would let a late report make an open finding younger.
+- **Whose scan may close a finding?** Here any scanner's. If two scanners disagree about a place, the finding closes and returns by turns, and keeps its age while it's seen within the return period. So a scanner of system packages that says `all_packages` also closes another scanner's findings in libraries, until that one runs again.
+- **Should an age be exact when reports arrive out of order?** Here it isn't always, as README.md says. A flaw that was seen 181, 91 and 1 days ago is a day old if the newest report comes first, and so isn't overdue. Exact ages would take a record of every scan of every machine, which grows each night, and would let a late report make an open finding younger.
+- **Should an approver say which risk they accept?** Here an exception covers the finding's risk at the moment of the grant. So if a scan makes it critical just after the approver read it as medium, the critical finding is excused. The reply shows the new severity.
+- **Should scanners say which scheme a version follows?** Here they don't, so one order serves all. It can't tell a semantic prerelease such as `2.0.0-1` from a Debian revision, and may name it as the update where `2.0.0` is needed.
 - **What are the periods?** The spec gives none, so an admin sets them. The return period counts from the scan that closed the finding, and includes its last instant.
 - **Does "the most urgent findings" mean the worst or the most?** Here the update that clears the most critical findings comes first, then the most high ones, and so on.
 
