@@ -4,8 +4,10 @@ import json { Json }
 import server/http { Request, Response, SignedIn }
 import server/verbs { Verbs }
 import ./access
+import ./finding { Finding }
 import ./findings
 import ./history { Event, Granted, Source }
+import ./risk { Exposure, Policy, Risk, Severity }
 import ./standing { Exception, Reason }
 import ./state { database }
 
@@ -14,7 +16,53 @@ pub fn add_routes(edit router: http.Router<Text>) {
   router.write("DELETE /findings/:id/exception", revoke)
 }
 
-data Grant is Json { reason: Reason, expires_at: Moment }
+// `severity` and `exposure` are the worst that the approver accepts.
+data Grant { reason: Reason, expires_at: Moment, severity: Severity?, exposure: Exposure? }
+
+// A null is refused, or a client that had lost the value would accept any risk.
+Grant is Json { null_is_none = false }
+
+fn Grant.exception_for(self, current: Risk, approver: Str, now: Moment) -> Exception {
+  claim fails
+    == ((@severity is some(severity) and current.severity.rank > severity.rank)
+      or (@exposure is some(exposure) and current.exposure.rank > exposure.rank))
+  claim if succeeds { result.accepted == current }
+
+  worst = Risk {
+    severity: @severity else current.severity,
+    exposure: @exposure else current.exposure,
+  }
+
+  if not current.is_no_worse_than(worst) {
+    fail error.conflict("the finding's risk is worse than the grant accepts", code: "risk_changed")
+  }
+
+  Exception {
+    approver,
+    reason: @reason,
+    granted_at: now,
+    expires_at: @expires_at,
+    accepted: current,
+  }
+}
+
+// Rule 9, whatever becomes of the finding, its machine and the policy after the grant.
+pub proof fn grant_never_excuses_worse_than_it_names(
+  sent: Grant,
+  at_grant: Risk,
+  approver: Str,
+  granted_at: Moment,
+  found: Finding,
+  exposure: Exposure,
+  policy: Policy,
+  now: Moment,
+) {
+  claim if (sent.exception_for(at_grant, approver, granted_at) catch _ { none }) is some(granted)
+      and standing.of(found, exposure, granted, policy, now).status is :excepted {
+    (sent.severity is not some(named) or found.latest.severity.rank <= named.rank)
+      and (sent.exposure is not some(worst) or exposure.rank <= worst.rank)
+  }
+}
 
 fn grant(caller: SignedIn<Text>, request: Request, id: Str, sent: Grant) -> Response {
   access.permit(caller, :grant_exceptions)
@@ -27,14 +75,7 @@ fn grant(caller: SignedIn<Text>, request: Request, id: Str, sent: Grant) -> Resp
       code: "bad_expiry",
     )
 
-    state.exceptions.put(key, Exception {
-      approver: tx.user_id,
-      reason: sent.reason,
-      granted_at: tx.now,
-      expires_at: sent.expires_at,
-      accepted: found.risk(machine.exposure),
-    })
-
+    state.exceptions.put(key, sent.exception_for(found.risk(machine.exposure), tx.user_id, tx.now))
     change =
       history.Change.exception_granted(Granted { reason: sent.reason, expires_at: sent.expires_at })
     history.add(edit state.events, id, Event {

@@ -1,4 +1,5 @@
-import server/scenarios { TestClient, move_clock }
+import tasks
+import server/scenarios { Reply, TestClient, move_clock }
 import ./scenes { admin, days_ago, describe, except_until, now, signed_in, submit, with_server }
 
 const day = 24h
@@ -71,5 +72,89 @@ test "only an approver grants or revokes an exception, and it has to be temporar
 
     expect val.delete("{path}/exception").status() == 204 and status(path) == "overdue"
     expect val.delete("{path}/exception").status() == 404
+  })
+}
+
+// `named` is the JSON of the fields that name a risk.
+fn except_naming(client: TestClient, path: Str, named: Str, lasts: Duration = day) -> Reply {
+  client.put("{path}/exception", "\{\"reason\":\"r\",\"expires_at\":\"{now() + lasts}\",{named}}")
+}
+
+fn is_risk_changed(reply: Reply) -> Bool {
+  reply.status() == 409 and reply.text_at("error") == "risk_changed"
+}
+
+test "a grant for a medium finding is refused once a scan has made it critical" with scenarios {
+  with_server(() => {
+    (scanner, val) = (signed_in("nightly", "scanner"), signed_in("val", "approver"))
+    _ = describe("web", "ann", "internet")
+    _ = submit(scanner, days_ago(40), ["web log4j-core CVE-1 medium"])
+    _ = submit(scanner, now(), ["web log4j-core CVE-1 critical"])
+    path = scenes.first_finding("")
+    expect is_risk_changed(except_naming(val, path, `"severity":"medium"`))
+    expect status(path) == "overdue"
+    expect not val.get("{path}/history").contains("exception_granted")
+    expect except_naming(val, path, `"severity":"critical"`).status() == 200
+    expect status(path) == "excepted"
+  })
+}
+
+test "a grant covers the finding's risk, and not the worse one that it names" with scenarios {
+  with_server(() => {
+    (scanner, val) = (signed_in("nightly", "scanner"), signed_in("val", "approver"))
+    _ = describe("web", "ann", "internal")
+    _ = submit(scanner, days_ago(70), ["web log4j-core CVE-1 medium"])
+    path = scenes.first_finding("")
+    expect is_risk_changed(except_naming(val, path, `"exposure":"isolated"`))
+    expect except_naming(val, path, `"severity":"severe"`).status() == 400
+    expect except_naming(val, path, `"severity":"high","exposure":"internet"`).status() == 200
+    expect status(path) == "excepted"
+    _ = submit(scanner, now(), ["web log4j-core CVE-1 high"])
+    expect status(path) == "overdue"
+  })
+}
+
+test "a grant that's too mild in either way leaves the earlier exception" with scenarios {
+  with_overdue((_, val, path) => {
+    earlier = except_naming(val, path, `"severity":"high","exposure":"internal"`, day * 5)
+    expect earlier.text_at("status") == "excepted"
+    history = val.get("{path}/history").body
+    expect is_risk_changed(except_naming(val, path, `"severity":"medium","exposure":"internet"`))
+    expect is_risk_changed(except_naming(val, path, `"severity":"critical","exposure":"isolated"`))
+    expect val.get(path).body == earlier.body and val.get("{path}/history").body == history
+  })
+}
+
+test "every other refusal of a grant comes before risk_changed" with scenarios {
+  with_overdue((scanner, val, path) => {
+    mild = `"severity":"low"`
+    for value in [`"public"`, `"high"`, `""`, "1", "null"] {
+      expect except_naming(val, path, "{mild},\"exposure\":{value}").status() == 400
+    }
+
+    expect except_naming(val, path, `"severity":null`).status() == 400
+    expect except_naming(admin(), path, mild).status() == 403
+    expect except_naming(val, "/findings/none", mild).status() == 404
+    expect except_naming(val, path, mild, day * 91).text_at("error") == "bad_expiry"
+    _ = submit(scanner, now(), ["web ssl"])
+    expect except_naming(val, path, mild).text_at("error") == "closed"
+  })
+}
+
+test "a grant that races with a worse scan or exposure doesn't excuse it" with scenarios {
+  with_overdue((scanner, val, path) => {
+    is_rerated = each(false, true)
+    replies = simulate(only: [], () => tasks.map_index(2, i => {
+      if i == 0 {
+        except_naming(val, path, `"severity":"high","exposure":"internal"`)
+      } else if is_rerated {
+        submit(scanner, days_ago(1), ["web ssl CVE-1 critical"])
+      } else {
+        describe("web", "ann", "internet")
+      }
+    }))
+
+    expect replies[0].status() == 200 or is_risk_changed(replies[0])
+    expect status(path) == "overdue"
   })
 }
