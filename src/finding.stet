@@ -2,6 +2,7 @@
 // not when its report arrived, so a scan may be older than what the finding already knows.
 import server/store
 import ./risk { Exposure, Period, Risk, Severity }
+import ./scanners { Scanner }
 import ./versions { Version }
 
 // What a scan says about a flaw.
@@ -137,7 +138,8 @@ pub data Finding {
   last_seen: Moment,
   closed_at: Moment? = none,
   returns: Int = 0,
-  earlier: List<Spell> = [],  // Late reports may yet join these to each other, and to its age.
+  earlier: List<Spell> = [],      // Late reports may yet join these to each other, and to its age.
+  reporters: List<Scanner> = [],  // It's empty only if it was saved before they were recorded.
 } where first_seen <= last_seen and (closed_at is not some(closed) or last_seen < closed)
 
 pub Finding is store.Row {
@@ -173,6 +175,17 @@ pub FindingV1 is store.Row
 
 pub fn Finding.new(at: Moment, sighting: Sighting) -> Finding {
   Finding { latest: sighting, first_seen: at, last_seen: at }
+}
+
+pub fn Finding.reported_by(take self, scanner: Scanner) -> Finding {
+  claim result == Finding { ..old self, reporters: result.reporters }
+  claim every other: Scanner {
+    result.reporters.has(other) == (other == scanner or (old self).reporters.has(other))
+  }
+
+  var found = self
+  found.reporters.push_unique(scanner)
+  found
 }
 
 pub fn Finding.is_open(self) -> Bool { @closed_at is none }

@@ -6,19 +6,22 @@ import ./matching { after_check, sees }
 import ./names { MachineName }
 import ./risk
 import ./scan { MachineScan, Scan }
+import ./scanners { Scanner }
 import ./state { FindingKey, Receipt, State, Tally, finding_id, unknown_machine }
 
 // Applies a scan and returns true, unless it has been applied before. `id` is `scan.id()`.
-pub fn receive(edit state: State, id: Str, scan: Scan, scanner: Str, now: Moment) -> Bool {
+pub fn receive(edit state: State, id: Str, scan: Scan, by: Str, now: Moment) -> Bool {
   claim result == not (old state).reports.has(id)
   claim state.reports.has(id)
   claim result or identical(state, old state)
   claim if (old state).is_settled() { state.is_settled() }
   claim if (old state).has_every_machine() { state.has_every_machine() }
+  claim if scanners.are_distinct((old state).scanners) { scanners.are_distinct(state.scanners) }
 
-  // A new report is applied whole, as of when it was scanned.
+  // A new report is applied whole, as its sender's, and as of when it was scanned.
   claim if result {
-    matching.is_applied(old state, state, scan.at, scan.machines)
+    state.scanners.row(by) is some(scanner)
+      and matching.is_applied(old state, state, scan.at, scanner, scan.machines)
   }
 
   claim if result and (old state).is_settled() {
@@ -35,24 +38,32 @@ pub fn receive(edit state: State, id: Str, scan: Scan, scanner: Str, now: Moment
 
   if state.reports.has(id) { return false }
   var tally = Tally {}
-  source = Source { by: scanner, report: id }
+  scanner = scanners.number_of(edit state.scanners, by)
+  source = Source { by, report: id }
   for done, scanned in scan.machines {
-    invariant matching.is_applied(old state, state, scan.at, scan.machines[..done])
+    invariant matching.is_applied(old state, state, scan.at, scanner, scan.machines[..done])
 
-    apply(edit state, scan.at, scanned, source, edit tally)
+    apply(edit state, scan.at, scanner, scanned, source, edit tally)
   }
 
-  state.reports.put(id, Receipt { scanner, scanned_at: scan.at, received_at: now, tally })
+  state.reports.put(id, Receipt { scanner: by, scanned_at: scan.at, received_at: now, tally })
   true
 }
 
-fn apply(edit state: State, at: Moment, scanned: MachineScan, source: Source, edit tally: Tally) {
+fn apply(
+  edit state: State,
+  at: Moment,
+  scanner: Scanner,
+  scanned: MachineScan,
+  source: Source,
+  edit tally: Tally,
+) {
   proved require scanned.has_no_repeats()
   claim if (old state).is_settled() { state.is_settled() }
   claim if (old state).has_every_machine() { state.has_every_machine() }
   claim every key: FindingKey {
     if key.0 == scanned.name {
-      matching.is_applied_to(old state, state, at, scanned, key)
+      matching.is_applied_to(old state, state, at, scanner, scanned, key)
     } else {
       matching.is_untouched(old state, state, key)
     }
@@ -61,7 +72,7 @@ fn apply(edit state: State, at: Moment, scanned: MachineScan, source: Source, ed
   if not state.machines.has(scanned.name) { state.machines.insert(scanned.name, unknown_machine) }
   var covered = state.coverage.get(scanned.name) else Coverage {}
   covered.add(at, scanned)
-  record_sightings(edit state, at, scanned, source, edit tally)
+  record_sightings(edit state, at, scanner, scanned, source, edit tally)
   close_unseen(edit state, scanned.name, covered, source, edit tally)
   state.coverage.put(scanned.name, covered)
   tally.machines += 1
@@ -70,6 +81,7 @@ fn apply(edit state: State, at: Moment, scanned: MachineScan, source: Source, ed
 fn record_sightings(
   edit state: State,
   at: Moment,
+  scanner: Scanner,
   scanned: MachineScan,
   source: Source,
   edit tally: Tally,
@@ -90,6 +102,7 @@ fn record_sightings(
     period = risk.day * state.policy.return_days
     state.findings.row(key) is some(found)
       and matching.follows_sighting(was, found, at, problem.sighting, period)
+      and matching.has_reporters(was, found, scanner)
       and found.closed_at == matching.closing_after_sighting(was, at, none)
   }
 
@@ -107,7 +120,7 @@ fn record_sightings(
       history.add(edit state.events, finding_id(key), Event { at, source, change })
     }
 
-    state.findings.put(key, after)
+    state.findings.put(key, after.reported_by(scanner))
     tally.problems += 1
   }
 }

@@ -7,12 +7,13 @@ import ./risk { Severity }
 import ./scan { SentMachine, SentPackage, SentProblem, SentReport }
 
 type Two = Int where 0 <= it < 2
+type Three = Int where 0 <= it < 3
 type Day = Int where 0 <= it < 12
 const return_days = 2
 
 // One package on one machine, with the flaws that were seen in it.
 data Line { machine: Two, package: Two, all_packages: Bool, flaws: List<(Two, Severity)> }
-data Drawn { day: Day, lines: (Line, Line?) }
+data Drawn { by: Three, day: Day, lines: (Line, Line?) }
 
 fn Drawn.all_lines(self) -> List<Line> {
   if @lines.1 is some(second) { [@lines.0, second] } else { [@lines.0] }
@@ -48,11 +49,23 @@ fn receive_all(edit state: State, reports: [Drawn]) {
   state.policy.return_days = return_days
   for drawn in reports {
     (before, sent) = (copy state, scan_of(drawn))
-    _ = receive(edit state, sent.id(), sent, "scanner", on_day(20))
+    _ = receive(edit state, sent.id(), sent, "s{drawn.by}", on_day(20))
     var tx = saved_state.fake_tx("scanner", on_day(20), Role.scanner.number)
     saved_state.run_rules(before, state, edit tx)
     expect tx.broken_rule is none
   }
+}
+
+// A repeat is nobody's report, whoever sends it.
+fn without_repeats(reports: [Drawn]) -> List<Drawn> {
+  var ids = Set<Text>(), firsts = List<Drawn>()
+  for drawn in reports {
+    id = scan_of(drawn).id()
+    if not ids.has(id) { firsts.push(drawn) }
+    ids.add(id)
+  }
+
+  firsts
 }
 
 data Expected { severity: Severity, first_day: Int, last_day: Int, closed_day: Int? }
@@ -104,6 +117,21 @@ fn Drawn.sees(self, machine: Two, package: Two, flaw: Two) -> Bool {
   @all_lines().any(line => {
     line.machine == machine and line.package == package and line.flaws.any(((id, _)) => id == flaw)
   })
+}
+
+fn reporters(reports: [Drawn], machine: Two, package: Two, flaw: Two) -> Set<Three> {
+  Set.of(reports.filter(drawn => drawn.sees(machine, package, flaw)).map(drawn => drawn.by))
+}
+
+test "a finding lists each scanner that has reported it, once" (reports: List<Drawn>) {
+  var state = State {}
+  receive_all(edit state, reports)
+  for (machine, package, flaw) in places {
+    found = state.findings.get(key_of(machine, package, flaw)) else continue
+    expected = reporters(without_repeats(reports), machine, package, flaw)
+    expect found.reporters.size == expected.size
+    expect Set.of(found.reporters) == Set.of(expected.filter_map(by => state.scanners.get("s{by}")))
+  }
 }
 
 // The youngest that a finding may be. Sightings that are no more than the period apart are one age,
@@ -159,15 +187,16 @@ test "reports in any order give the model's open findings, severities and ages" 
 test "scans of one place in any order give the model's age" (nights: List<(Day, Severity?)>) {
   expect_model_in_any_order(nights.map(((day, seen)) => {
     flaws: List<(Two, Severity)> = if seen is some(severity) { [(0, severity)] } else { [] }
-    Drawn { day, lines: (Line { machine: 0, package: 0, all_packages: false, flaws }, none) }
+    Drawn { by: 0, day, lines: (Line { machine: 0, package: 0, all_packages: false, flaws }, none) }
   }))
 }
 
 test "sending reports again changes nothing" (reports: List<Drawn>) {
   var once = State {}, twice = State {}
   receive_all(edit once, reports)
-  receive_all(edit twice, reports + reports.reversed())
+  receive_all(edit twice, reports + reports.reversed().map(drawn => Drawn { ..drawn, by: 0 }))
   expect twice.findings.all().to_list() == once.findings.all().to_list()
+  expect twice.coverage.all().to_list() == once.coverage.all().to_list()
   expect twice.events.all().to_list() == once.events.all().to_list()
   expect twice.reports.all().to_list() == once.reports.all().to_list()
 }

@@ -4,6 +4,7 @@ import ./coverage { covers }
 import ./finding { Finding, Sighting }
 import ./risk { Period }
 import ./scan { MachineScan, Scan }
+import ./scanners { Scanner }
 import ./state { FindingKey, State }
 
 pub spec fn sees(scanned: MachineScan, key: FindingKey) -> Bool {
@@ -13,11 +14,17 @@ pub spec fn sees(scanned: MachineScan, key: FindingKey) -> Bool {
 }
 
 // Each of the machines' scans has been applied as of `at`, and no other machine has been touched.
-pub spec fn is_applied(before: State, after: State, at: Moment, machines: [MachineScan]) -> Bool {
+pub spec fn is_applied(
+  before: State,
+  after: State,
+  at: Moment,
+  scanner: Scanner,
+  machines: [MachineScan],
+) -> Bool {
   every key: FindingKey {
     (is_untouched(before, after, key) or any scanned in machines { scanned.name == key.0 })
       and every scanned in machines {
-        if scanned.name == key.0 { is_applied_to(before, after, at, scanned, key) }
+        if scanned.name == key.0 { is_applied_to(before, after, at, scanner, scanned, key) }
       }
   }
 }
@@ -31,6 +38,7 @@ pub spec fn is_applied_to(
   before: State,
   after: State,
   at: Moment,
+  scanner: Scanner,
   scanned: MachineScan,
   key: FindingKey,
 ) -> Bool {
@@ -53,6 +61,7 @@ pub spec fn is_applied_to(
             problem.sighting,
             risk.day * before.policy.return_days,
           )
+          and has_reporters(was, found, scanner)
           and found.closed_at == closing_after_sighting(was, at, newest)
       }
     }
@@ -82,12 +91,25 @@ pub spec fn follows_sighting(
   period: Period,
 ) -> Bool {
   known = was
-    else return found
-      == Finding { latest: seen, first_seen: at, last_seen: at, closed_at: found.closed_at }
+    else return found == Finding {
+      latest: seen,
+      first_seen: at,
+      last_seen: at,
+      closed_at: found.closed_at,
+      reporters: found.reporters,
+    }
 
   has_newest_rating(known, found, at, seen)
     and has_age(known, found, at, period)
     and found.remembers(known, at, period)
+}
+
+// A finding gains the scanner that sees it and no other, and never loses one.
+pub spec fn has_reporters(was: Finding?, found: Finding, scanner: Scanner) -> Bool {
+  every other: Scanner {
+    found.reporters.has(other)
+      == (other == scanner or (was is some(known) and known.reporters.has(other)))
+  }
 }
 
 // The newest sighting sets the severity and the fix. Two at one instant give the worse severity,

@@ -11,6 +11,7 @@ import ./finding { Finding }
 import ./history
 import ./names { MachineName, Name, PackageName, Vulnerability }
 import ./risk { Exposure, Policy }
+import ./scanners
 import ./standing { Exception, Standing }
 
 pub data Machine { owner: Name?, exposure: Exposure }
@@ -65,6 +66,7 @@ pub type State {
   pub policy: Policy = risk.default_policy,
   pub keys: store.Table<Text, AccessKey, store.InMemory, KeyIndexes> = store.Table(),
   pub machines: store.Table<MachineName, Machine> = store.Table(),
+  pub scanners: scanners.Numbers = store.Table(),
   pub coverage: store.Table<MachineName, Coverage> = store.Table(),
   pub findings: store.Table<FindingKey, Finding, store.InMemory, FindingIndexes> = store.Table(),
   pub exceptions: store.Table<FindingKey, Exception> = store.Table(),
@@ -118,6 +120,8 @@ pub spec fn State.has_every_machine(self) -> Bool {
 
 pub proof fn new_state_has_every_machine() { claim State {}.has_every_machine() }
 
+pub proof fn new_state_has_distinct_scanners() { claim scanners.are_distinct(State {}.scanners) }
+
 pub State is saved_state.Stored {
   // A key may be revoked while a request that used it is still running.
   fn check_caller(self, user: saved_state.AppUser, _now: Moment) {
@@ -128,7 +132,18 @@ pub State is saved_state.Stored {
   // These run after every change, whichever route made it. If one is broken, nothing is saved.
   fn rules(before: State, after: State, edit tx: Tx) {
     // A new table won't compile until it's listed here. Give it a rule, or write `name: _`.
-    State { policy, keys, machines, coverage, findings, exceptions, events, reports } = after
+    State {
+      policy,
+      keys,
+      machines,
+      scanners: numbers,
+      coverage,
+      findings,
+      exceptions,
+      events,
+      reports,
+    } = after
+
     is_admin = access.allows(tx.role, :administer)
 
     tx.guard_rule("only an admin sets the policy", is_admin or policy == before.policy)
@@ -147,6 +162,9 @@ pub State is saved_state.Stored {
     by_report = findings.all_changes(before.findings, (_, _, _) => is_new_report)
       and coverage.all_changes(before.coverage, (_, _, _) => is_new_report)
     tx.guard_rule("only a scanner's new report changes findings", by_report)
+
+    numbered = numbers.all_changes(before.scanners, (_, was, _) => is_new_report and was is none)
+    tx.guard_rule("a scanner is numbered by a new report, for good", numbered)
 
     // A Finding's own type says that it closed after its last sighting.
     closed_by_scan = findings.all_changes(before.findings, ((machine, package, _), was, now) => {
@@ -186,6 +204,7 @@ pub State is saved_state.Stored {
     if not tx.skips_proof {
       proved require if before.is_settled() { after.is_settled() }
       proved require if before.has_every_machine() { after.has_every_machine() }
+      proved require if scanners.are_distinct(before.scanners) { scanners.are_distinct(numbers) }
     }
   }
 }

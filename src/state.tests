@@ -3,6 +3,7 @@
 import ./access { Role }
 import ./finding { Sighting }
 import ./history { Event, Source }
+import ./scanners { Scanner }
 
 const web = MachineName("web")
 const flaw: FindingKey = (web, "ssl", Vulnerability("CVE-1"))
@@ -67,6 +68,16 @@ test "only a scanner's new report changes findings" {
   expect allowed_in_report(with_finding(), state => state.findings.put(flaw, seen_again))
   expect allowed(with_finding(), state => state.findings.put(flaw, seen_again)).is_empty()
   expect allowed(with_finding(), state => state.coverage.put(web, Coverage {})).is_empty()
+}
+
+test "a scanner is numbered by a new report, for good" {
+  expect allowed_in_report(State {}, state => state.scanners.put("s", Scanner(1)))
+  expect allowed(State {}, state => state.scanners.put("s", Scanner(1))).is_empty()
+
+  var numbered = State {}
+  numbered.scanners.put("s", Scanner(1))
+  expect not allowed_in_report(numbered, state => state.scanners.put("s", Scanner(2)))
+  expect not allowed_in_report(numbered, state => state.scanners.remove("s"))
 }
 
 fn close_after_scan_of(edit state: State, package: Str, day: Int) {
