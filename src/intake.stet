@@ -25,9 +25,10 @@ pub fn receive(edit state: State, id: Str, scan: Scan, by: Str, now: Moment) -> 
   }
 
   claim if result and (old state).is_settled() {
-    every key: FindingKey {
+    state.scanners.row(by) is some(scanner) and every key: FindingKey {
       (was, found) = ((old state).findings.row(key), state.findings.row(key))
-      matching.closes_only_by_later_scan(was, found, scan, key)
+      matching.closes_only_by_later_scan(was, found, scan, scanner, key)
+        and matching.survives_stranger(was, found, scan, scanner, key)
     }
   }
 
@@ -71,7 +72,7 @@ fn apply(
 
   if not state.machines.has(scanned.name) { state.machines.insert(scanned.name, unknown_machine) }
   var covered = state.coverage.get(scanned.name) else Coverage {}
-  covered.add(at, scanned)
+  covered.add(at, scanner, scanned)
   record_sightings(edit state, at, scanner, scanned, source, edit tally)
   close_unseen(edit state, scanned.name, covered, source, edit tally)
   state.coverage.put(scanned.name, covered)
@@ -126,7 +127,7 @@ fn record_sightings(
 }
 
 // This goes by the machine's newest scans, and not just this one. So what a late report opened is
-// closed again if a newer scan didn't see it.
+// closed again if a newer scan covers it and didn't see it.
 fn close_unseen(
   edit state: State,
   machine: MachineName,
@@ -138,7 +139,7 @@ fn close_unseen(
   claim every key: FindingKey {
     before = (old state).findings.row(key)
     state.findings.row(key)
-      == if key.0 == machine { after_check(before, covered.checked_at(key.1)) } else { before }
+      == if key.0 == machine { after_check(before, covered, key.1) } else { before }
   }
 
   open_keys = state.findings.all_with_key(it => it.open_on, machine).keys()
@@ -146,16 +147,13 @@ fn close_unseen(
     invariant every other: FindingKey {
       before = (old state).findings.row(other)
       state.findings.row(other)
-        == if open_keys[..done].has(other) {
-          after_check(before, covered.checked_at(other.1))
-        } else {
-          before
-        }
+        == if open_keys[..done].has(other) { after_check(before, covered, other.1) } else { before }
     }
 
     (_, package, _) = key
-    at = covered.checked_at(package) else panic("a scan covers every place where it sees a flaw")
     known = state.findings.get(key) else panic("an index has only stored rows")
+    at = covered.checked_at(package, known.reporters)
+      else panic("a scan covers every place where it sees a flaw")
     checked = known.checked(at)
     if checked.is_open() { continue }
     tally.closed += 1

@@ -73,11 +73,11 @@ data Expected { severity: Severity, first_day: Int, last_day: Int, closed_day: I
 fn model(reports: [Drawn], machine: Two, package: Two, flaw: Two) -> Expected? {
   var expected: Expected? = none
   for day in 0..12 {
-    lines = reports
-      .filter(drawn => drawn.day == day)
+    today = reports.filter(drawn => drawn.day == day)
+    here = today
       .flat_map(drawn => drawn.all_lines())
-      .filter(line => line.machine == machine)
-    here = lines.filter(line => line.package == package)
+      .filter(line => line.machine == machine and line.package == package)
+    so_far = reporters(reports.filter(drawn => drawn.day <= day), machine, package, flaw)
     seen = here.flat_map(line => line.flaws).filter(((id, _)) => id == flaw)
     if seen.max_by(((_, severity)) => Int(severity)) is some((_, severity)) {
       var first_day = day
@@ -86,7 +86,7 @@ fn model(reports: [Drawn], machine: Two, package: Two, flaw: Two) -> Expected? {
       }
 
       expected = Expected { severity, first_day, last_day: day, closed_day: none }
-    } else if not here.is_empty() or lines.any(line => line.all_packages) {
+    } else if today.any(drawn => drawn.covers(machine, package, so_far)) {
       if edit expected is some(known) and known.closed_day is none { known.closed_day = day }
     }
   }
@@ -96,9 +96,11 @@ fn model(reports: [Drawn], machine: Two, package: Two, flaw: Two) -> Expected? {
 
 const places: List<(Two, Two, Two)> = List.filled_by(8, n => (n / 4, n / 2 % 2, n % 2))
 
-test "reports in order give the model's ages and closing times" (reports: List<Drawn>) {
+fn expect_model_in_order(unsorted: [Drawn]) {
+  sent = unsorted.sorted_by(drawn => drawn.day)
+  reports = without_repeats(sent)
   var state = State {}
-  receive_all(edit state, reports.sorted_by(drawn => drawn.day))
+  receive_all(edit state, sent)
   for (machine, package, flaw) in places {
     found = state.findings.get(key_of(machine, package, flaw))
     expected = model(reports, machine, package, flaw)
@@ -107,9 +109,14 @@ test "reports in order give the model's ages and closing times" (reports: List<D
   }
 }
 
-fn Drawn.covers(self, machine: Two, package: Two) -> Bool {
+test "reports in order give the model's ages and closing times" (reports: List<Drawn>) {
+  expect_model_in_order(reports)
+}
+
+fn Drawn.covers(self, machine: Two, package: Two, reported_by: Set<Three>) -> Bool {
   @all_lines().any(line => {
-    line.machine == machine and (line.all_packages or line.package == package)
+    line.machine == machine
+      and (line.package == package or (line.all_packages and reported_by.has(@by)))
   })
 }
 
@@ -149,7 +156,8 @@ fn latest_first_day(reports: [Drawn], machine: Two, package: Two, flaw: Two) -> 
 // The oldest that a finding may be. A clean scan is sure to count only if it arrived in its turn,
 // after the older scans of that place and before the newer ones.
 fn earliest_first_day(reports: [Drawn], machine: Two, package: Two, flaw: Two) -> Int? {
-  here = reports.filter(drawn => drawn.covers(machine, package))
+  reported_by = reporters(reports, machine, package, flaw)
+  here = reports.filter(drawn => drawn.covers(machine, package, reported_by))
   var counted = List<Drawn>()
   for turn, drawn in here {
     is_in_turn = here[..turn].all(other => other.day <= drawn.day)
@@ -160,9 +168,10 @@ fn earliest_first_day(reports: [Drawn], machine: Two, package: Two, flaw: Two) -
   model(counted, machine, package, flaw)?.first_day
 }
 
-fn expect_model_in_any_order(reports: [Drawn]) {
+fn expect_model_in_any_order(sent: [Drawn]) {
+  reports = without_repeats(sent)
   var state = State {}
-  receive_all(edit state, reports)
+  receive_all(edit state, sent)
   for (machine, package, flaw) in places {
     found = state.findings.get(key_of(machine, package, flaw))
     expected = model(reports, machine, package, flaw)
@@ -189,6 +198,22 @@ test "scans of one place in any order give the model's age" (nights: List<(Day, 
     flaws: List<(Two, Severity)> = if seen is some(severity) { [(0, severity)] } else { [] }
     Drawn { by: 0, day, lines: (Line { machine: 0, package: 0, all_packages: false, flaws }, none) }
   }))
+}
+
+// What a scan of all packages says of one flaw. The last case lists only another package.
+type Verdict = flawed | clean | left_out
+
+test "several scanners' scans of one place give the model's finding" (
+  nights: List<(Three, Day, Verdict)>,
+) {
+  reports = nights.map(((by, day, verdict)) => {
+    flaws: List<(Two, Severity)> = if verdict is :flawed { [(0, :high)] } else { [] }
+    package: Two = if verdict is :left_out { 1 } else { 0 }
+    Drawn { by, day, lines: (Line { machine: 0, package, all_packages: true, flaws }, none) }
+  })
+
+  expect_model_in_order(reports)
+  expect_model_in_any_order(reports)
 }
 
 test "sending reports again changes nothing" (reports: List<Drawn>) {

@@ -1,7 +1,8 @@
 // What a report has to do to the stored findings, for intake.stet's claims. None of this runs, and
 // it doesn't call the code that it judges.
-import ./coverage { covers }
+import ./coverage { Coverage }
 import ./finding { Finding, Sighting }
+import ./names { PackageName }
 import ./risk { Period }
 import ./scan { MachineScan, Scan }
 import ./scanners { Scanner }
@@ -31,7 +32,7 @@ pub spec fn is_applied(
 
 pub spec fn is_untouched(before: State, after: State, key: FindingKey) -> Bool {
   after.findings.row(key) == before.findings.row(key)
-    and after.checked_at(key) == before.checked_at(key)
+    and identical(after.coverage.row(key.0), before.coverage.row(key.0))
 }
 
 pub spec fn is_applied_to(
@@ -43,14 +44,9 @@ pub spec fn is_applied_to(
   key: FindingKey,
 ) -> Bool {
   (was, now) = (before.findings.row(key), after.findings.row(key))
-  newest = if covers(scanned, key.1) {
-    some(max(before.checked_at(key) else at, at))
-  } else {
-    before.checked_at(key)
-  }
-
-  after.checked_at(key) == newest
-    and (sees(scanned, key) or now == after_check(was, newest))
+  covered = after.coverage_of(key.0)
+  covered.follows(before.coverage_of(key.0), at, scanner, scanned)
+    and (sees(scanned, key) or now == after_check(was, covered, key.1))
     and every problem in scanned.problems {
       if problem.package == key.1 and problem.vulnerability == key.2 {
         now is some(found)
@@ -62,14 +58,16 @@ pub spec fn is_applied_to(
             risk.day * before.policy.return_days,
           )
           and has_reporters(was, found, scanner)
-          and found.closed_at == closing_after_sighting(was, at, newest)
+          and found.closed_at
+            == closing_after_sighting(was, at, covered.checked_at(key.1, found.reporters))
       }
     }
 }
 
-// An open finding closes as of the newest scan of its place, if that's after its last sighting.
-pub spec fn after_check(row: Finding?, newest: Moment?) -> Finding? {
-  (some(known), some(at)) = (row, newest) else return row
+// An open finding closes as of the newest scan that covers it, if that's after its last sighting.
+pub spec fn after_check(row: Finding?, covered: Coverage, package: PackageName) -> Finding? {
+  known = row else return row
+  at = covered.checked_at(package, known.reporters) else return row
   if known.closed_at is none and at > known.last_seen {
     Finding { ..known, closed_at: at }
   } else {
@@ -138,20 +136,48 @@ spec fn has_age(known: Finding, found: Finding, at: Moment, period: Period) -> B
   }
 }
 
-// Rule 1. An open finding closes just when a later scan covers its place and doesn't see it.
+// Rule 1. An open finding that a scan doesn't see closes just when that scan is later and covers
+// it. One that it sees stays open, unless a new reporter brings a later scan to bear.
 pub spec fn closes_only_by_later_scan(
   was: Finding?,
   now: Finding?,
   scan: Scan,
+  scanner: Scanner,
   key: FindingKey,
 ) -> Bool {
   known = was else return true
+  is_own = known.reporters.is_empty() or known.reporters.has(scanner)
   is_gone = scan.at > known.last_seen and any scanned in scan.machines {
-    scanned.name == key.0 and covers(scanned, key.1) and not sees(scanned, key)
+    scanned.name == key.0 and (scanned.packages.has(key.1) or (scanned.all_packages and is_own))
   }
 
   if known.closed_at is none {
-    now is some(found) and found.closed_at == if is_gone { some(scan.at) } else { none }
+    now is some(found)
+      and if any scanned in scan.machines { sees(scanned, key) } {
+        found.closed_at is not some(closed)
+          or (closed > scan.at and any other in found.reporters { not known.reporters.has(other) })
+      } else {
+        found.closed_at == if is_gone { some(scan.at) } else { none }
+      }
+  }
+}
+
+// Rule 8. A scanner that has never reported a finding does nothing to it by leaving its package
+// out.
+pub spec fn survives_stranger(
+  was: Finding?,
+  now: Finding?,
+  scan: Scan,
+  scanner: Scanner,
+  key: FindingKey,
+) -> Bool {
+  known = was else return true
+  is_left_out = every scanned in scan.machines {
+    not sees(scanned, key) and not (scanned.name == key.0 and scanned.packages.has(key.1))
+  }
+
+  if is_left_out and not known.reporters.is_empty() and not known.reporters.has(scanner) {
+    now == was
   }
 }
 

@@ -40,7 +40,7 @@ pub spec fn SentMachine.lists(self, name: PackageName) -> Bool {
 
 pub data Problem { package: PackageName, vulnerability: Vulnerability, sighting: Sighting }
 
-// With `all_packages`, it also covers the packages that it doesn't list, which aren't installed.
+// With `all_packages`, it lists every package that its scanner can see on the machine.
 pub data MachineScan {
   name: MachineName,
   all_packages: Bool,

@@ -4,6 +4,9 @@ import server/store
 
 pub type Scanner = distinct Int
 
+// Stands for whoever sent a machine's last scan of all packages before scanners were recorded.
+pub const unrecorded = Scanner(0)
+
 // By the id that a scanner signs in with, which is the same for every key with its name.
 pub type Numbers = store.Table<Text, Scanner>
 

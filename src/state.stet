@@ -92,18 +92,16 @@ pub fn State.standing(
   standing.of(found, machine.exposure, @exceptions.get(key), @policy, now)
 }
 
-// When a finding's place was last scanned.
-pub spec fn State.checked_at(self, key: FindingKey) -> Moment? {
-  @coverage.row(key.0)?.checked_at(key.1)
+pub spec fn State.coverage_of(self, machine: MachineName) -> Coverage {
+  @coverage.row(machine) else Coverage {}
 }
 
-// No finding is open after a later scan of its place.
+// No finding is open after a later scan that covers it.
 pub spec fn State.is_settled(self) -> Bool {
   every key: FindingKey {
     if @findings.row(key) is some(found)
         and found.closed_at is none
-        and @coverage.row(key.0) is some(covered)
-        and covered.checked_at(key.1) is some(checked) {
+        and @coverage_of(key.0).checked_at(key.1, found.reporters) is some(checked) {
       checked <= found.last_seen
     }
   }
@@ -171,7 +169,10 @@ pub State is saved_state.Stored {
       found = now else return false
       found.closed_at is none
         or found.closed_at == was?.closed_at
-        or coverage.read(machine, covered => covered.checked_at(package) == found.closed_at) == true
+        or coverage.read(
+          machine,
+          covered => covered.checked_at(package, found.reporters) == found.closed_at,
+        ) == true
     })
 
     kept_closing = tx.keeps_rule("a finding ends only by a later scan of its place", closed_by_scan)

@@ -94,6 +94,17 @@ test "a finding ends only by a later scan of its place" {
   expect not allowed_in_report(with_finding(), state => state.findings.remove(flaw))
 }
 
+test "a scan of all packages ends only its own scanner's findings, and old ones" {
+  reporters: List<Scanner> = each([], [Scanner(1)], [Scanner(2)], [Scanner(2), Scanner(1)])
+  found = Finding { ..Finding(on_day(0), high), reporters }
+  is_allowed = allowed_in_report(with_finding(found), state => {
+    state.findings.put(flaw, found.checked(on_day(5)))
+    state.coverage.put(web, Coverage { all_by: Map.of_pairs([(Scanner(1), on_day(5))]) })
+  })
+
+  expect is_allowed == (reporters != [Scanner(2)])
+}
+
 test "a finding keeps its age unless it was gone for the whole period" {
   closed = with_finding(Finding(on_day(0), high).checked(on_day(5)))
   expect allowed_in_report(closed, state => state.findings.put(flaw, Finding(on_day(36), high)))
