@@ -177,14 +177,14 @@ pub fn Finding.new(at: Moment, sighting: Sighting) -> Finding {
   Finding { latest: sighting, first_seen: at, last_seen: at }
 }
 
-pub fn Finding.reported_by(take self, scanner: Scanner) -> Finding {
+pub fn Finding.reported_by(take self, senders: [Scanner]) -> Finding {
   claim result == Finding { ..old self, reporters: result.reporters }
   claim every other: Scanner {
-    result.reporters.has(other) == (other == scanner or (old self).reporters.has(other))
+    result.reporters.has(other) == (senders.has(other) or (old self).reporters.has(other))
   }
 
   var found = self
-  found.reporters.push_unique(scanner)
+  for scanner in senders { found.reporters.push_unique(scanner) }
   found
 }
 

@@ -6,7 +6,7 @@ import ./matching { after_check, sees }
 import ./names { MachineName }
 import ./risk
 import ./scan { MachineScan, Scan }
-import ./scanners { Scanner }
+import ./scanners { Scanner, Sender }
 import ./state { FindingKey, Receipt, State, Tally, finding_id, unknown_machine }
 
 // Applies a scan and returns true, unless it has been applied before. `id` is `scan.id()`.
@@ -20,8 +20,8 @@ pub fn receive(edit state: State, id: Str, scan: Scan, by: Str, now: Moment) -> 
 
   // A new report is applied whole, as its sender's, and as of when it was scanned.
   claim if result {
-    state.scanners.row(by) is some(scanner)
-      and matching.is_applied(old state, state, scan.at, scanner, scan.machines)
+    state.scanners.row(by) is some(number)
+      and matching.is_applied(old state, state, scan.at, Sender { id: by, number }, scan.machines)
   }
 
   claim if result and (old state).is_settled() {
@@ -39,12 +39,12 @@ pub fn receive(edit state: State, id: Str, scan: Scan, by: Str, now: Moment) -> 
 
   if state.reports.has(id) { return false }
   var tally = Tally {}
-  scanner = scanners.number_of(edit state.scanners, by)
+  sender = Sender { id: by, number: scanners.number_of(edit state.scanners, by) }
   source = Source { by, report: id }
   for done, scanned in scan.machines {
-    invariant matching.is_applied(old state, state, scan.at, scanner, scan.machines[..done])
+    invariant matching.is_applied(old state, state, scan.at, sender, scan.machines[..done])
 
-    apply(edit state, scan.at, scanner, scanned, source, edit tally)
+    apply(edit state, scan.at, sender, scanned, source, edit tally)
   }
 
   state.reports.put(id, Receipt { scanner: by, scanned_at: scan.at, received_at: now, tally })
@@ -54,7 +54,7 @@ pub fn receive(edit state: State, id: Str, scan: Scan, by: Str, now: Moment) -> 
 fn apply(
   edit state: State,
   at: Moment,
-  scanner: Scanner,
+  sender: Sender,
   scanned: MachineScan,
   source: Source,
   edit tally: Tally,
@@ -64,7 +64,7 @@ fn apply(
   claim if (old state).has_every_machine() { state.has_every_machine() }
   claim every key: FindingKey {
     if key.0 == scanned.name {
-      matching.is_applied_to(old state, state, at, scanner, scanned, key)
+      matching.is_applied_to(old state, state, at, sender, scanned, key)
     } else {
       matching.is_untouched(old state, state, key)
     }
@@ -72,17 +72,35 @@ fn apply(
 
   if not state.machines.has(scanned.name) { state.machines.insert(scanned.name, unknown_machine) }
   var covered = state.coverage.get(scanned.name) else Coverage {}
-  covered.add(at, scanner, scanned)
-  record_sightings(edit state, at, scanner, scanned, source, edit tally)
+  reporters = reporters_for(state, covered, at, sender)
+  covered.add(at, sender.number, scanned)
+  record_sightings(edit state, at, reporters, scanned, source, edit tally)
   close_unseen(edit state, scanned.name, covered, source, edit tally)
   state.coverage.put(scanned.name, covered)
   tally.machines += 1
 }
 
+// A late sighting may be older than a scan of all packages whose scanner wasn't recorded. If the
+// receipts show that to be the same scanner, the sighting counts as the unrecorded one's too.
+fn reporters_for(state: State, covered: Coverage, at: Moment, sender: Sender) -> List<Scanner> {
+  claim every scanner: Scanner {
+    result.has(scanner) == matching.counts_as(state, covered, at, sender, scanner)
+  }
+
+  if covered.all_by.get(scanners.unrecorded) is some(scanned_at) and at < scanned_at {
+    receipts = state.reports.all_with_key(it => it.scanned_at, scanned_at).values()
+    if receipts.all(receipt => receipt.scanner == sender.id) {
+      return [sender.number, scanners.unrecorded]
+    }
+  }
+
+  [sender.number]
+}
+
 fn record_sightings(
   edit state: State,
   at: Moment,
-  scanner: Scanner,
+  reporters: [Scanner],
   scanned: MachineScan,
   source: Source,
   edit tally: Tally,
@@ -103,7 +121,7 @@ fn record_sightings(
     period = risk.day * state.policy.return_days
     state.findings.row(key) is some(found)
       and matching.follows_sighting(was, found, at, problem.sighting, period)
-      and matching.has_reporters(was, found, scanner)
+      and matching.has_reporters(was, found, scanner => reporters.has(scanner))
       and found.closed_at == matching.closing_after_sighting(was, at, none)
   }
 
@@ -121,7 +139,7 @@ fn record_sightings(
       history.add(edit state.events, finding_id(key), Event { at, source, change })
     }
 
-    state.findings.put(key, after.reported_by(scanner))
+    state.findings.put(key, after.reported_by(reporters))
     tally.problems += 1
   }
 }

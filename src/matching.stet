@@ -5,7 +5,7 @@ import ./finding { Finding, Sighting }
 import ./names { PackageName }
 import ./risk { Period }
 import ./scan { MachineScan, Scan }
-import ./scanners { Scanner }
+import ./scanners { Scanner, Sender }
 import ./state { FindingKey, State }
 
 pub spec fn sees(scanned: MachineScan, key: FindingKey) -> Bool {
@@ -19,13 +19,13 @@ pub spec fn is_applied(
   before: State,
   after: State,
   at: Moment,
-  scanner: Scanner,
+  sender: Sender,
   machines: [MachineScan],
 ) -> Bool {
   every key: FindingKey {
     (is_untouched(before, after, key) or any scanned in machines { scanned.name == key.0 })
       and every scanned in machines {
-        if scanned.name == key.0 { is_applied_to(before, after, at, scanner, scanned, key) }
+        if scanned.name == key.0 { is_applied_to(before, after, at, sender, scanned, key) }
       }
   }
 }
@@ -39,13 +39,13 @@ pub spec fn is_applied_to(
   before: State,
   after: State,
   at: Moment,
-  scanner: Scanner,
+  sender: Sender,
   scanned: MachineScan,
   key: FindingKey,
 ) -> Bool {
   (was, now) = (before.findings.row(key), after.findings.row(key))
-  covered = after.coverage_of(key.0)
-  covered.follows(before.coverage_of(key.0), at, scanner, scanned)
+  (earlier, covered) = (before.coverage_of(key.0), after.coverage_of(key.0))
+  covered.follows(earlier, at, sender.number, scanned)
     and (sees(scanned, key) or now == after_check(was, covered, key.1))
     and every problem in scanned.problems {
       if problem.package == key.1 and problem.vulnerability == key.2 {
@@ -57,7 +57,7 @@ pub spec fn is_applied_to(
             problem.sighting,
             risk.day * before.policy.return_days,
           )
-          and has_reporters(was, found, scanner)
+          and has_reporters(was, found, scanner => counts_as(before, earlier, at, sender, scanner))
           and found.closed_at
             == closing_after_sighting(was, at, covered.checked_at(key.1, found.reporters))
       }
@@ -102,11 +102,31 @@ pub spec fn follows_sighting(
     and found.remembers(known, at, period)
 }
 
+// A sighting is its sender's. If it's older than the machine's unrecorded scan, and nobody else
+// sent a report of that instant, it's that scan's scanner's too.
+pub spec fn counts_as(
+  state: State,
+  covered: Coverage,
+  at: Moment,
+  sender: Sender,
+  scanner: Scanner,
+) -> Bool {
+  scanner == sender.number
+    or (scanner == scanners.unrecorded
+      and covered.all_by.get(scanner) is some(scanned_at)
+      and at < scanned_at
+      and every id: Text {
+        if state.reports.row(id) is some(receipt) and receipt.scanned_at == scanned_at {
+          receipt.scanner == sender.id
+        }
+      })
+}
+
 // A finding gains the scanner that sees it and no other, and never loses one.
-pub spec fn has_reporters(was: Finding?, found: Finding, scanner: Scanner) -> Bool {
+pub spec fn has_reporters(was: Finding?, found: Finding, is_sender: fn(Scanner) -> Bool) -> Bool {
   every other: Scanner {
     found.reporters.has(other)
-      == (other == scanner or (was is some(known) and known.reporters.has(other)))
+      == (is_sender(other) or (was is some(known) and known.reporters.has(other)))
   }
 }
 

@@ -7,6 +7,9 @@ pub type Scanner = distinct Int
 // Stands for whoever sent a machine's last scan of all packages before scanners were recorded.
 pub const unrecorded = Scanner(0)
 
+// Who sent a report.
+pub data Sender { id: Text, number: Scanner }
+
 // By the id that a scanner signs in with, which is the same for every key with its name.
 pub type Numbers = store.Table<Text, Scanner>
 

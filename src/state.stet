@@ -56,10 +56,13 @@ pub data Tally {
 pub Tally is Json
 
 pub data Receipt { scanner: Text, scanned_at: Moment, received_at: Moment, tally: Tally }
-pub data ReceiptIndexes { received_at: store.Index<Moment> }
+pub data ReceiptIndexes { received_at: store.Index<Moment>, scanned_at: store.Index<Moment> }
 
 pub ReceiptIndexes is store.Indexes<Text, Receipt> {
-  fn add_keys(edit self, _id: Text, receipt: Receipt) { @received_at.add(receipt.received_at) }
+  fn add_keys(edit self, _id: Text, receipt: Receipt) {
+    @received_at.add(receipt.received_at)
+    @scanned_at.add(receipt.scanned_at)
+  }
 }
 
 pub type State {
