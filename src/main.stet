@@ -29,6 +29,10 @@ fn add_routes(edit router: http.Router<Text>) {
   router.health("/healthz", () => true)
 }
 
+// A report may write 64 MiB of findings and history. It also writes their scanners' numbers and its
+// lists of packages, which together are smaller than its body.
+const store_options = saved_state.Options { max_change_bytes: (64 << 20) + reports.max_body }
+
 fn main() {
   system.private_file_modes()  // so that this machine's other users can't read what it saves
   host = settings.host("HOST") else "127.0.0.1"
@@ -38,7 +42,7 @@ fn main() {
 
   // Check the settings first, since opening the data may upgrade it, and that can't be undone.
   http_config.validate(host)
-  with saved_state.Store = database.open() {
+  with saved_state.Store = database.open(store_options) {
     cores.each(config.core_count(port), _ => {
       http.serve(
         host,

@@ -9,8 +9,10 @@ import ./paging
 import ./scan { Scan, SentReport }
 import ./state { database, Receipt, Tally }
 
+pub const max_body = 16 << 20
+
 // A report is one change, so that it counts whole or not at all. The largest takes several seconds.
-const large = http.Options { max_body: 16 << 20, cpu: 30s, memory: 1 << 30, time_limit: 2m }
+const large = http.Options { max_body, cpu: 30s, memory: 1 << 30, time_limit: 2m }
 
 pub fn add_routes(edit router: http.Router<Text>) {
   router.read("GET /reports", list)

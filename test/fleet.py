@@ -46,6 +46,15 @@ def report(days_ago, flawed_packages):
     return body.ljust(MAX_BODY).encode()
 
 
+def wide_report():
+    """Returns a report of 2,000 new machines with 95 findings each, in about 12 MiB."""
+    problems = [{"id": f"CVE-2026-{1000 + n}", "severity": "high", "fixed_in": "1.1"} for n in range(5)]
+    packages = [{"name": f"package-{n}", "version": "1.0", "problems": problems} for n in range(19)]
+    machines = [{"name": f"node-{n}", "all_packages": True, "packages": packages} for n in range(2000)]
+    at = datetime.now(timezone.utc).isoformat()
+    return json.dumps({"scanned_at": at, "machines": machines}, separators=(",", ":")).encode()
+
+
 server = start()
 try:
     scanner = call(ADMIN, "/keys", b'{"name": "nightly", "role": "scanner"}')[1]["token"]
@@ -67,6 +76,11 @@ try:
     status, receipt = call(scanner, "/reports", report(1, 1))
     assert status == 201 and receipt["counts"]["closed"] == FINDINGS - MACHINES * FLAWS, receipt
     assert call(ADMIN, "/overdue")[1]["overdue"]["total"] == MACHINES * FLAWS
+
+    # A long name, which each event repeats, brings this report's findings and history near 64 MiB.
+    named = call(ADMIN, "/keys", json.dumps({"name": "s" * 120, "role": "scanner"}).encode())[1]["token"]
+    status, receipt = call(named, "/reports", wide_report())
+    assert status == 201 and receipt["counts"]["opened"] == 2000 * 95, receipt
 
     server.terminate()
     assert server.wait(30) == 0, "the server didn't stop cleanly"
