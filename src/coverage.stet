@@ -54,6 +54,16 @@ pub fn Coverage.checked_at(self, package: PackageName, reporters: [Scanner]) -> 
 
   var checked = @packages.get(package)
   for scanner, at in @all_by {
+    invariant @packages.get(package) is not some(listed)
+      or (checked is some(last) and listed <= last)
+    invariant every other: Scanner {
+      if @all_by.get(other) is some(whole)
+          and not _rest.has(other)
+          and (reporters.is_empty() or reporters.has(other)) {
+        checked is some(last) and whole <= last
+      }
+    }
+
     if reporters.is_empty() or reporters.has(scanner) { checked = newest(checked, at) }
   }
 
@@ -86,4 +96,27 @@ pub fn Coverage.add(edit self, at: Moment, scanner: Scanner, scanned: MachineSca
 
   if scanned.all_packages { @all_by[scanner] = newest(@all_by.get(scanner), at) }
   for package in scanned.packages { @packages[package] = newest(@packages.get(package), at) }
+}
+
+// A scan counts for a finding just if it lists the package, or is of all packages and by one of the
+// finding's scanners.
+pub proof fn Coverage.moves_only_for_what_it_covers(
+  self,
+  before: Coverage,
+  at: Moment,
+  scanner: Scanner,
+  scanned: MachineScan,
+  package: PackageName,
+  reporters: [Scanner],
+) {
+  require @follows(before, at, scanner, scanned)
+
+  spec was = before.checked_at(package, reporters)
+  spec is_own = reporters.is_empty() or reporters.has(scanner)
+  claim @checked_at(package, reporters)
+    == if scanned.packages.has(package) or (scanned.all_packages and is_own) {
+      some(max(was else at, at))
+    } else {
+      was
+    }
 }

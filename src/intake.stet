@@ -1,10 +1,10 @@
 // Matching a scan to the findings that earlier ones left.
 import ./coverage { Coverage }
-import ./finding { Finding }
+import ./finding { Finding, Sighting }
 import ./history { Event, Source }
 import ./matching { after_check, sees }
 import ./names { MachineName }
-import ./risk
+import ./risk { Policy }
 import ./scan { MachineScan, Scan }
 import ./scanners { Scanner, Sender }
 import ./state { FindingKey, Receipt, State, Tally, finding_id, unknown_machine }
@@ -45,6 +45,16 @@ pub fn receive(edit state: State, id: Str, scan: Scan, by: Str, now: Moment) -> 
     invariant matching.is_applied(old state, state, scan.at, sender, scan.machines[..done])
 
     apply(edit state, scan.at, sender, scanned, source, edit tally)
+  }
+
+  prove every key: FindingKey {
+    if (old state).is_settled() {
+      (was, found) = ((old state).findings.row(key), state.findings.row(key))
+      matching.closes_only_by_later_scan(was, found, scan, sender.number, key)
+        and matching.survives_stranger(was, found, scan, sender.number, key)
+    }
+  } by {
+    matching.applied_report_closes_rightly(old state, state, scan, sender, key)
   }
 
   state.reports.put(id, Receipt { scanner: by, scanned_at: scan.at, received_at: now, tally })
@@ -97,6 +107,38 @@ fn reporters_for(state: State, covered: Coverage, at: Moment, sender: Sender) ->
   [sender.number]
 }
 
+spec fn is_recorded(
+  was: Finding?,
+  now: Finding?,
+  at: Moment,
+  reporters: [Scanner],
+  seen: Sighting,
+  policy: Policy,
+) -> Bool {
+  opaque
+  now is some(found)
+    and matching.follows_sighting(was, found, at, seen, risk.day * policy.return_days)
+    and matching.has_reporters(was, found, scanner => reporters.has(scanner))
+    and found.closed_at == matching.closing_after_sighting(was, at, none)
+}
+
+fn sighted(
+  before: Finding?,
+  at: Moment,
+  reporters: [Scanner],
+  seen: Sighting,
+  policy: Policy,
+) -> Finding {
+  claim result.last_seen >= at and is_recorded(before, result, at, reporters, seen, policy)
+
+  found = match before {
+    some(known) => known.seen(at, seen, policy.return_period())
+    none => Finding(at, seen)
+  }
+
+  found.reported_by(reporters)
+}
+
 fn record_sightings(
   edit state: State,
   at: Moment,
@@ -117,29 +159,21 @@ fn record_sightings(
 
   claim every problem in scanned.problems {
     key: FindingKey = (scanned.name, problem.package, problem.vulnerability)
-    was = (old state).findings.row(key)
-    period = risk.day * state.policy.return_days
-    state.findings.row(key) is some(found)
-      and matching.follows_sighting(was, found, at, problem.sighting, period)
-      and matching.has_reporters(was, found, scanner => reporters.has(scanner))
-      and found.closed_at == matching.closing_after_sighting(was, at, none)
+    (was, now) = ((old state).findings.row(key), state.findings.row(key))
+    is_recorded(was, now, at, reporters, problem.sighting, state.policy)
   }
 
   for problem in scanned.problems {
     key: FindingKey = (scanned.name, problem.package, problem.vulnerability)
     before = state.findings.get(key)
-    after = match before {
-      some(known) => known.seen(at, problem.sighting, state.policy.return_period())
-      none => Finding(at, problem.sighting)
-    }
-
+    after = sighted(before, at, reporters, problem.sighting, state.policy)
     for change in history.changes(before, after) {
       if change is :opened(_) { tally.opened += 1 }
       if change is :returned(_) { tally.returned += 1 }
       history.add(edit state.events, finding_id(key), Event { at, source, change })
     }
 
-    state.findings.put(key, after.reported_by(reporters))
+    state.findings.put(key, after)
     tally.problems += 1
   }
 }

@@ -201,6 +201,42 @@ pub spec fn survives_stranger(
   }
 }
 
+pub proof fn applied_report_closes_rightly(
+  before: State,
+  after: State,
+  scan: Scan,
+  sender: Sender,
+  key: FindingKey,
+) {
+  require before.is_settled() and is_applied(before, after, scan.at, sender, scan.machines)
+
+  spec (was, now) = (before.findings.row(key), after.findings.row(key))
+  claim closes_only_by_later_scan(was, now, scan, sender.number, key)
+  claim survives_stranger(was, now, scan, sender.number, key)
+
+  known = was else return
+  scanned = scan.machines.first_where(machine => machine.name == key.0) else return
+  prove every other in scan.machines { other.name != key.0 or other == scanned }
+  prove is_applied_to(before, after, scan.at, sender, scanned, key)
+  (earlier, covered) = (before.coverage_of(key.0), after.coverage_of(key.0))
+  found = now else return
+  covered.moves_only_for_what_it_covers(
+    earlier, scan.at, sender.number, scanned, key.1, known.reporters,
+  )
+  prove if known.closed_at is none and earlier.checked_at(key.1, known.reporters) is some(checked) {
+    checked <= known.last_seen
+  }
+
+  if sees(scanned, key) and every other in found.reporters { known.reporters.has(other) } {
+    prove found.reporters.has(sender.number)
+    prove every at: Moment {
+      if covered.covers_at(key.1, found.reporters, at) {
+        covered.covers_at(key.1, known.reporters, at)
+      }
+    }
+  }
+}
+
 // Rule 2. No finding is lost, or made younger unless the scan is over the period after it closed.
 pub spec fn keeps_age(was: Finding?, now: Finding?, at: Moment, period: Period) -> Bool {
   known = was else return true
