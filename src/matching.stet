@@ -216,19 +216,14 @@ pub proof fn applied_report_closes_rightly(
 
   known = was else return
   scanned = scan.machines.first_where(machine => machine.name == key.0) else return
-  prove every other in scan.machines { other.name != key.0 or other == scanned }
   prove is_applied_to(before, after, scan.at, sender, scanned, key)
   (earlier, covered) = (before.coverage_of(key.0), after.coverage_of(key.0))
   found = now else return
   covered.moves_only_for_what_it_covers(
     earlier, scan.at, sender.number, scanned, key.1, known.reporters,
   )
-  prove if known.closed_at is none and earlier.checked_at(key.1, known.reporters) is some(checked) {
-    checked <= known.last_seen
-  }
 
   if sees(scanned, key) and every other in found.reporters { known.reporters.has(other) } {
-    prove found.reporters.has(sender.number)
     prove every at: Moment {
       if covered.covers_at(key.1, found.reporters, at) {
         covered.covers_at(key.1, known.reporters, at)
