@@ -1,7 +1,7 @@
 # Notes
 
 ## Open questions about the spec
-- **Whose is an `all_packages` scan from before scanners were recorded?** It matters only to a late sighting from before that scan. Here it counts as a scanner's if every receipt with its `scanned_at` is that scanner's. Otherwise the finding stays open until the next scan that may close it, as it does if that old scan was another scanner's and listed the package, since its list wasn't kept.
+None.
 
 ## Rules that must always hold
 1. A finding closes only when a later scan covers the same machine and package, and no longer sees it.
@@ -13,11 +13,15 @@
 7. An owner sees only the findings on their own machines.
 8. A scanner that has never reported a finding can't close it by leaving its package out. The one exception is a finding that was saved before scanners were recorded, until it's next reported.
 9. A grant that names a severity or an exposure never excuses a worse one.
+10. A request excuses only findings that it held when it was made, and never at a worse severity or exposure than they had then.
+11. A request changes no finding until an approver approves it, and is approved at most once.
+12. Revoking a request never removes an exception that came from elsewhere.
 
 ## Other rules
 - **A scan covers** each package that it lists, whoever sent it, so of two scanners that disagree about a package that both list, the newer scan wins. With `all_packages` it also covers the findings that its scanner has reported, in any report received so far, even a late one or one from before a closing.
 - **A scanner** is known by its key's name, so a new key with the same name is the same scanner.
 - **A finding from before scanners were recorded** is covered by any scanner's `all_packages` until it's next reported. From then on, only that report and those received after it count. A closing that it already has stands until a later sighting.
+- **An `all_packages` scan from before scanners were recorded** counts as a scanner's if every receipt with its `scanned_at` is that scanner's. That matters only to a late sighting from before that scan. Otherwise the finding stays open until the next scan that may close it, as it does if that old scan was another scanner's and listed the package, since its list wasn't kept.
 - **Later** goes by `scanned_at`, and not by arrival. Of two scans at one instant, the one that sees the flaw wins, with the worse severity.
 - **A late report** never overrules a newer scan that covers its finding. If only it saw a flaw, the finding opens and closes at once, as of the newest such scan. If it's a scanner's first report of a finding, that scanner's newer `all_packages` scan now covers the finding, and may close it. It makes a finding older if it joins a run of sightings, each within the return period of the next, that leads up to the finding's age. It never makes an open finding younger.
 - **Ages** need be exact only when each machine's reports arrive in order. README.md gives the limits for late reports.
@@ -34,6 +38,11 @@
 - **A finding is overdue** from just after its deadline. An exception ends at the instant that it expires, and never moves the deadline.
 - **An exception** is granted only for an open finding. It doesn't apply while the severity or exposure is worse than when it was granted. It lasts through a closing and a return, and after its approver's key is revoked.
 - **A grant** may name a `severity`, an `exposure` or both, as the worst that the approver accepts. If the finding is now worse in either, it gets 409 `risk_changed`, after any other refusal, and nothing changes. Otherwise it covers the finding's risk at that moment, even if it named a worse one. Any other value gets 400, and so does `null`.
+- **A request for exceptions** belongs to its owner's name, whichever key made it. With both a `package` and a `vulnerability`, it holds the findings that match both, including those that are already excepted. A `null` for either, for `machines` or for an approval's `expires_at` gets 400, since it would ask for or grant more than was meant.
+- **A request's refusals** come in this order. Asking: 403, 400 for the body, `bad_expiry`, 404, and then `no_findings` or 413. Deciding: 403, 400 for the body, 404, 409, and then `bad_expiry`.
+- **A decision's** `action` is `approve`, `reject`, `withdraw` or `revoke`, and its `by` has the role, as in `approver:val`. An approval stands even if it grants nothing.
+- **Revoking a request** also removes its exceptions that have expired, or whose findings have closed or changed owner. Its `outcomes` stay as they were at approval.
+- **A machine's new owner** sees the reason and the request's id in its findings' exceptions and histories, but can't read the request. In a history, the id is the `request` of the grant's `change`, and a direct grant leaves it out.
 - **A finding's history** names each event's report only to admins and approvers, since the id depends on every machine in that report.
 - **Admins** can't grant exceptions or submit reports, though they can issue keys that do.
 - **An update** is for one package, and names for each machine the lowest version that fixes all of its overdue findings that have a fix. The update that clears the most critical findings comes first, then the most high ones, and so on. Ties go by earliest deadline, and then by name.
