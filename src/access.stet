@@ -5,6 +5,7 @@ import json { Json }
 import server/auth
 import server/config
 import server/http { SignedIn }
+import ./exception_request { ExceptionRequest }
 import ./finding { Finding }
 import ./names { MachineName }
 import ./state { database, FindingKey, Machine, State, finding_id }
@@ -21,11 +22,18 @@ pub Role is Json
 
 pub type KeyRole = Role where it is not :admin, "can't be admin, since a setting names those"
 
-pub type Action = administer | submit_reports | grant_exceptions | see_own | see_all
+pub type Action =
+  | administer
+  | submit_reports
+  | ask_for_exceptions
+  | grant_exceptions
+  | see_own
+  | see_all
 
 table may(role: Role, action: Action) -> Bool {
   :admin              | :administer          => true
   :scanner            | :submit_reports      => true
+  :owner              | :ask_for_exceptions  => true
   :approver           | :grant_exceptions    => true
   :admin or :approver | :see_own or :see_all => true
   :owner              | :see_own             => true
@@ -34,6 +42,7 @@ table may(role: Role, action: Action) -> Bool {
 
 pub fn allows(role_number: Int, action: Action) -> Bool {
   claim if action is :grant_exceptions { result == (role_number == Role.approver.number) }
+  claim if action is :ask_for_exceptions { result == (role_number == Role.owner.number) }
   claim if action is :submit_reports { result == (role_number == Role.scanner.number) }
   claim if action is :administer { result == (role_number == Role.admin.number) }
 
@@ -90,6 +99,18 @@ pub fn Viewer.sees(self, machine: Machine) -> Bool {
   }
 }
 
+pub fn Viewer.sees_machine_named(self, state: State, name: MachineName) -> Bool {
+  state.machines.read(name, machine => @sees(machine)) == true
+}
+
+pub fn Viewer.sees_request(self, asked: ExceptionRequest) -> Bool {
+  @only_owner is not some(name) or asked.terms.owner == name
+}
+
+pub fn is_asker(role_number: Int, user_id: Str, asked: ExceptionRequest) -> Bool {
+  allows(role_number, :ask_for_exceptions) and user_id == "owner:{asked.terms.owner}"
+}
+
 // A report's id is a hash of all that it says, so it could confirm a guess about others' machines.
 pub fn Viewer.sees_report_ids(self) -> Bool { @only_owner is none }
 
@@ -114,4 +135,10 @@ pub fn finding(state: State, viewer: Viewer, id: Str) -> (FindingKey, Finding, M
 
   (key, found) = error.found(state.findings.find(it => it.id, id))
   (key, found, machine(state, viewer, key.0))
+}
+
+pub fn request(state: State, viewer: Viewer, id: Str) -> ExceptionRequest {
+  asked = error.found(state.requests.get(id))
+  if not viewer.sees_request(asked) { fail error.not_found() }
+  asked
 }

@@ -64,17 +64,20 @@ pub proof fn grant_never_excuses_worse_than_it_names(
   }
 }
 
+pub fn check_expiry(expires_at: Moment, policy: Policy, now: Moment) {
+  error.check(
+    standing.is_allowed_expiry(expires_at, policy, now),
+    "expires_at must be in the next {policy.max_exception_days} days",
+    code: "bad_expiry",
+  )
+}
+
 fn grant(caller: SignedIn<Text>, request: Request, id: Str, sent: Grant) -> Response {
   access.permit(caller, :grant_exceptions)
   database.write(request, caller, (state, tx) => {
     (key, found, machine) = access.finding(state, access.viewer_for(caller), id)
     if not found.is_open() { fail error.conflict("the finding is closed", code: "closed") }
-    error.check(
-      standing.is_allowed_expiry(sent.expires_at, state.policy, tx.now),
-      "expires_at must be in the next {state.policy.max_exception_days} days",
-      code: "bad_expiry",
-    )
-
+    check_expiry(sent.expires_at, state.policy, tx.now)
     state.exceptions.put(key, sent.exception_for(found.risk(machine.exposure), tx.user_id, tx.now))
     change =
       history.Change.exception_granted(Granted { reason: sent.reason, expires_at: sent.expires_at })

@@ -138,7 +138,7 @@ fn list_for(state: State, viewer: Viewer, search: Search, now: Moment) -> paging
   paging.Page { items, next: page.next }
 }
 
-fn matches<T: Equal + Copy>(filter: T?, value: T?) -> Bool { filter is none or filter == value }
+pub fn matches<T: Equal + Copy>(filter: T?, value: T?) -> Bool { filter is none or filter == value }
 
 fn show(caller: SignedIn<Text>, request: Request, id: Str) -> FindingView {
   now = Clock.now()

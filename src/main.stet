@@ -8,6 +8,8 @@ import server/config
 import server/http
 import server/saved_state
 import ./access
+import ./asking
+import ./exception_requests
 import ./exceptions
 import ./findings
 import ./keys
@@ -25,6 +27,8 @@ fn add_routes(edit router: http.Router<Text>) {
   reports.add_routes(edit router)
   findings.add_routes(edit router)
   exceptions.add_routes(edit router)
+  asking.add_routes(edit router)
+  exception_requests.add_routes(edit router)
   overdue.add_routes(edit router)
   router.health("/healthz", () => true)
 }

@@ -4,6 +4,7 @@ import server/access_test { Customer }
 import server/request_search
 import server/scenarios { anonymous, as_user }
 import server/two_worlds
+import ./request_scenes { ask_as, path_of }
 import ./scenes { admin, days_ago, describe, now, report, signed_in, submit, with_server }
 
 test "when one report is sent three times at once, it's applied once" with scenarios {
@@ -65,8 +66,10 @@ fn set_up_owner(name: Str) -> Customer {
   _ = scenes.except_until(approver, scenes.first_finding("machine={machine}"), now() + 24h)
   _ = admin().put("/policy", admin().get("/policy").body)
   spare = scenes.issue_key(name, "owner")
+  owner = signed_in(name, "owner")
+  _ = path_of(ask_as(owner, "\"package\":\"{name}-zip\",\"machines\":[\"{machine}\"]"))
   Customer {
-    people: [signed_in(name, "owner")],
+    people: [owner],
     staff: [admin(), approver, scanner],
     staff_only: [
       "/keys/*",

@@ -7,6 +7,7 @@ import server/saved_state { Tx }
 import server/store
 import ./access { KeyRole }
 import ./coverage { Coverage }
+import ./exception_request { ExceptionRequest, Held }
 import ./finding { Finding }
 import ./history
 import ./names { MachineName, Name, PackageName, Vulnerability }
@@ -44,6 +45,11 @@ pub FindingIndexes is store.Indexes<FindingKey, Finding> {
   }
 }
 
+// A request's id, and the key of one of its findings.
+pub type HeldKey = (Text, MachineName, PackageName, Vulnerability)
+
+pub fn held_key(request: Str, key: FindingKey) -> HeldKey { (request, key.0, key.1, key.2) }
+
 // What one report held, and what it did to the findings.
 pub data Tally {
   machines: Int = 0,
@@ -75,6 +81,8 @@ pub type State {
   pub exceptions: store.Table<FindingKey, Exception> = store.Table(),
   pub events: history.Events = store.Table(),
   pub reports: store.Table<Text, Receipt, store.InMemory, ReceiptIndexes> = store.Table(),
+  pub requests: store.Table<Text, ExceptionRequest> = store.Table(),  // Ids go up with time.
+  pub held: store.Table<HeldKey, Held> = store.Table(),               // Each request's findings.
 }
 
 pub State is store.Tables
@@ -143,6 +151,8 @@ pub State is saved_state.Stored {
       exceptions,
       events,
       reports,
+      requests,
+      held,
     } = after
 
     is_admin = access.allows(tx.role, :administer)
@@ -198,6 +208,18 @@ pub State is saved_state.Stored {
     })
 
     tx.guard_rule("only an approver changes an exception, and it expires in time", approved)
+
+    by_asker = requests.all_changes(before.requests, (_, was, now) => {
+      was is none and now is some(asked) and access.is_asker(tx.role, tx.user_id, asked)
+    })
+
+    tx.guard_rule("only its owner makes a request, and its terms never change", by_asker)
+
+    held_from_start = held.all_changes(before.held, ((id, _, _, _), was, _) => {
+      was is none and requests.has(id) and not before.requests.has(id)
+    })
+
+    tx.guard_rule("a request's findings and their risks are set when it's made", held_from_start)
 
     is_fixed = events.all_old_rows(before.events, _ => false)
       and reports.all_old_rows(before.reports, _ => false)

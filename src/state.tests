@@ -1,6 +1,7 @@
 // These tests break each rule in `State.rules` on purpose. The routes never do, so nothing else
 // would notice if a rule were weakened or removed.
 import ./access { Role }
+import ./exception_request { Terms }
 import ./finding { Sighting }
 import ./history { Event, Source }
 import ./scanners { Scanner }
@@ -30,12 +31,12 @@ fn with_finding(found: Finding = Finding(on_day(0), high)) -> State {
   state
 }
 
-// The roles that the rules let make this edit, on day 100.
+// The roles that the rules let make this edit, on day 100, for someone named Ann.
 fn allowed(before: State, make_edit: fn(edit State)) -> List<Role> {
   var after = copy before
   make_edit(edit after)
   Role.all.filter(role => {
-    var tx = saved_state.fake_tx("someone", on_day(100), role.number)
+    var tx = saved_state.fake_tx("{role.name}:ann", on_day(100), role.number)
     saved_state.run_rules(before, after, edit tx)
     tx.broken_rule is none
   })
@@ -134,4 +135,44 @@ test "only an approver changes an exception, and it expires in time" {
 test "history and receipts are never rewritten" {
   expect allowed(with_finding(), state => state.events.remove(("f", 0))).is_empty()
   expect allowed(with_finding(), state => state.reports.remove("first")).is_empty()
+}
+
+const terms = Terms {
+  owner: "ann",
+  package: "ssl",
+  vulnerability: none,
+  reason: "r",
+  requested_at: on_day(99),
+  expires_at: on_day(120),
+}
+
+const held_high = Held { asked: risk.Risk { severity: :high, exposure: :internet } }
+
+fn add_request(edit state: State, id: Str, asked: Terms = terms) {
+  state.requests.put(id, ExceptionRequest { terms: asked })
+  state.held.put(held_key(id, flaw), held_high)
+}
+
+// A State in which Ann's pending request "r1" holds the one finding.
+fn with_request() -> State {
+  var state = with_finding()
+  add_request(edit state, "r1")
+  state
+}
+
+test "only its owner makes a request, and its terms never change" {
+  (bos, longer) = (Terms { ..terms, owner: "bo" }, Terms { ..terms, expires_at: on_day(121) })
+  expect allowed(with_finding(), state => add_request(edit state, "r1")) == [:owner]
+  expect allowed(with_finding(), state => add_request(edit state, "r1", bos)).is_empty()
+  expect allowed(with_request(), state => add_request(edit state, "r1", longer)).is_empty()
+  expect allowed(with_request(), state => state.requests.remove("r1")).is_empty()
+}
+
+test "a request's findings and their risks are set when it's made" {
+  other: FindingKey = (web, "ssl", Vulnerability("CVE-2"))
+  worse = Held { asked: risk.Risk { severity: :critical, exposure: :internet } }
+  expect allowed(with_request(), state => state.held.put(held_key("r1", other), held_high))
+    .is_empty()
+  expect allowed(with_request(), state => state.held.put(held_key("r1", flaw), worse)).is_empty()
+  expect allowed(with_request(), state => state.held.remove(held_key("r1", flaw))).is_empty()
 }

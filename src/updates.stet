@@ -18,7 +18,7 @@ pub spec fn Counts.are_of(self, findings: [Overdue]) -> Bool {
     and @low == findings.count(late => late.severity is :low)
 }
 
-fn Counts.add(edit self, severity: Severity) {
+pub fn Counts.add(edit self, severity: Severity) {
   @total += 1
   match severity {
     :critical => @critical += 1
