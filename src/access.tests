@@ -2,6 +2,7 @@
 // other owners are sent.
 import server/scenarios { Reply, TestClient, anonymous }
 import server/two_worlds { Worlds }
+import ./request_scenes { ask_as, path_of }
 import ./scenes { days_ago, describe, except_until, now, signed_in, submit, with_server }
 
 data Cast { scanner: TestClient, approver: TestClient, mo: TestClient, others: List<TestClient> }
@@ -59,6 +60,16 @@ test "no other owner can tell that Mo has been granted an exception, or lost it"
     } else {
       cast.hide(edit worlds, () => except_until(cast.approver, path, now() + 24h))
     }
+  })
+}
+
+test "no other owner can tell that Mo has asked for exceptions" with scenarios {
+  set_time_limit(2m)
+  two_worlds.run(with_server, worlds => {
+    cast = set_up(edit worlds)
+    _ = path_of(ask_as(cast.others[0], `"package":"ssl"`))
+    worlds.also_get(["/exception-requests?limit=1", "/exception-requests?owner=mo"])
+    cast.hide(edit worlds, () => ask_as(cast.mo, `"package":"ssl"`))
   })
 }
 

@@ -4,12 +4,17 @@ import server/http { Request, SignedIn }
 import server/verbs { Verbs }
 import ./access { Viewer }
 import ./exception_request { ExceptionRequest, Held, Status, Terms }
-import ./names { Name, PackageName, Vulnerability }
-import ./state { database, State }
+import ./findings
+import ./names { MachineName, Name, PackageName, Vulnerability }
+import ./paging { PageSize }
+import ./risk { Exposure, Severity }
+import ./state { database, HeldKey, State, finding_id }
 import ./updates { Counts }
 
 pub fn add_routes(edit router: http.Router<Text>) {
+  router.read("GET /exception-requests", list)
   router.read("GET /exception-requests/:id", show)
+  router.read("GET /exception-requests/:id/findings", list_findings)
 }
 
 pub data RequestView {
@@ -60,6 +65,25 @@ fn view(
   }
 }
 
+data Search is http.Query { status: Status?, owner: Name?, from: Text = "", limit: PageSize = 100 }
+
+fn list(caller: SignedIn<Text>, request: Request, search: Search) -> paging.Page<RequestView> {
+  now = Clock.now()
+  database.read(request, state => list_for(state, access.viewer_for(caller), search, now))
+}
+
+fn list_for(state: State, viewer: Viewer, search: Search, now: Moment) -> paging.Page<RequestView> {
+  page = state.requests.all().reversed().page(search.from, search.limit, (id, asked) => {
+    is_wanted = viewer.sees_request(asked)
+      and findings.matches(search.owner, asked.terms.owner)
+      and findings.matches(search.status, asked.status(now))
+    if is_wanted { some((id, asked)) } else { none }
+  })
+
+  items = page.items.map(((id, asked)) => view(state, viewer, id, asked, now))
+  paging.Page { items, next: page.next }
+}
+
 fn show(caller: SignedIn<Text>, request: Request, id: Str) -> RequestView {
   now = Clock.now()
   database.read(request, state => show_to(state, access.viewer_for(caller), id, now))
@@ -67,4 +91,48 @@ fn show(caller: SignedIn<Text>, request: Request, id: Str) -> RequestView {
 
 pub fn show_to(state: State, viewer: Viewer, id: Str, now: Moment) -> RequestView {
   view(state, viewer, id, access.request(state, viewer, id), now)
+}
+
+data HeldView {
+  id: Text,
+  machine: MachineName,
+  package: PackageName,
+  vulnerability: Vulnerability,
+  severity: Severity,
+  exposure: Exposure,
+}
+
+HeldView is Json { writes_null = true }
+
+fn held_view(key: HeldKey, held: Held) -> HeldView {
+  (_, machine, package, vulnerability) = key
+  HeldView {
+    id: finding_id((machine, package, vulnerability)),
+    machine,
+    package,
+    vulnerability,
+    severity: held.asked.severity,
+    exposure: held.asked.exposure,
+  }
+}
+
+fn list_findings(
+  caller: SignedIn<Text>,
+  request: Request,
+  id: Str,
+  wanted: paging.Wanted,
+) -> paging.Page<HeldView> {
+  database.read(request, state => findings_for(state, access.viewer_for(caller), id, wanted))
+}
+
+fn findings_for(
+  state: State,
+  viewer: Viewer,
+  id: Str,
+  wanted: paging.Wanted,
+) -> paging.Page<HeldView> {
+  _ = access.request(state, viewer, id)
+  paging.of(state.held.all().under(id).page(wanted.from, wanted.limit, (key, held) => {
+    if viewer.sees_machine_named(state, key.1) { some(held_view(key, held)) } else { none }
+  }))
 }
