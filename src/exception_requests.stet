@@ -3,7 +3,7 @@ import json { Json }
 import server/http { Request, SignedIn }
 import server/verbs { Verbs }
 import ./access { Viewer }
-import ./exception_request { ExceptionRequest, Held, Status, Terms }
+import ./exception_request { Decision, ExceptionRequest, Held, Status, Terms }
 import ./findings
 import ./names { MachineName, Name, PackageName, Vulnerability }
 import ./paging { PageSize }
@@ -17,6 +17,17 @@ pub fn add_routes(edit router: http.Router<Text>) {
   router.read("GET /exception-requests/:id/findings", list_findings)
 }
 
+pub data DecisionView { action: Text, by: Text, at: Moment, note: Text? = none }
+pub DecisionView is Json
+
+fn decision_view(decision: Decision) -> DecisionView {
+  Decision { action, by, at } = decision
+  match action {
+    :reject(note) => DecisionView { action: "reject", by, at, note }
+    :withdraw => DecisionView { action: "withdraw", by, at }
+  }
+}
+
 pub data RequestView {
   id: Text,
   owner: Name,
@@ -27,6 +38,7 @@ pub data RequestView {
   expires_at: Moment,
   status: Status,
   counts: Counts,
+  decisions: List<DecisionView>,
 }
 
 pub RequestView is Json { writes_null = true }
@@ -62,6 +74,7 @@ fn view(
     expires_at,
     status: asked.status(now),
     counts,
+    decisions: asked.decisions.map(decision_view),
   }
 }
 

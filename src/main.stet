@@ -9,6 +9,7 @@ import server/http
 import server/saved_state
 import ./access
 import ./asking
+import ./deciding
 import ./exception_requests
 import ./exceptions
 import ./findings
@@ -28,6 +29,7 @@ fn add_routes(edit router: http.Router<Text>) {
   findings.add_routes(edit router)
   exceptions.add_routes(edit router)
   asking.add_routes(edit router)
+  deciding.add_routes(edit router)
   exception_requests.add_routes(edit router)
   overdue.add_routes(edit router)
   router.health("/healthz", () => true)

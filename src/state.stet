@@ -7,7 +7,7 @@ import server/saved_state { Tx }
 import server/store
 import ./access { KeyRole }
 import ./coverage { Coverage }
-import ./exception_request { ExceptionRequest, Held }
+import ./exception_request { Decision, ExceptionRequest, Held }
 import ./finding { Finding }
 import ./history
 import ./names { MachineName, Name, PackageName, Vulnerability }
@@ -210,10 +210,28 @@ pub State is saved_state.Stored {
     tx.guard_rule("only an approver changes an exception, and it expires in time", approved)
 
     by_asker = requests.all_changes(before.requests, (_, was, now) => {
-      was is none and now is some(asked) and access.is_asker(tx.role, tx.user_id, asked)
+      asked = now else return false
+      known =
+        was else return asked.decisions.is_empty() and access.is_asker(tx.role, tx.user_id, asked)
+      asked.terms == known.terms
     })
 
     tx.guard_rule("only its owner makes a request, and its terms never change", by_asker)
+
+    in_turn = requests.all_changes(before.requests, (_, was, now) => {
+      (some(known), some(asked)) = (was, now) else return true
+      last = asked.decisions.last() else return false
+      may_decide = if last.action is :withdraw {
+        access.is_asker(tx.role, tx.user_id, known)
+      } else {
+        access.allows(tx.role, :grant_exceptions)
+      }
+
+      decision = Decision { action: last.action, by: tx.user_id, at: tx.now }
+      may_decide and asked == (known.decided(decision) catch _ { return false })
+    })
+
+    tx.guard_rule("a request gains one decision at a time, from someone who may make it", in_turn)
 
     held_from_start = held.all_changes(before.held, ((id, _, _, _), was, _) => {
       was is none and requests.has(id) and not before.requests.has(id)

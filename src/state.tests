@@ -1,7 +1,7 @@
 // These tests break each rule in `State.rules` on purpose. The routes never do, so nothing else
 // would notice if a rule were weakened or removed.
 import ./access { Role }
-import ./exception_request { Terms }
+import ./exception_request { Action, Decision, Terms }
 import ./finding { Sighting }
 import ./history { Event, Source }
 import ./scanners { Scanner }
@@ -175,4 +175,22 @@ test "a request's findings and their risks are set when it's made" {
     .is_empty()
   expect allowed(with_request(), state => state.held.put(held_key("r1", flaw), worse)).is_empty()
   expect allowed(with_request(), state => state.held.remove(held_key("r1", flaw))).is_empty()
+}
+
+fn decide(edit state: State, action: Action, by: Str = "approver:ann") {
+  decision = Decision { action, by, at: on_day(100) }
+  _ = state.requests.update("r1", asked => asked.decisions.push(decision))
+}
+
+test "a request gains one decision at a time, from someone who may make it" {
+  pending = with_request()
+  expect allowed(pending, state => decide(edit state, :reject("no"))) == [:approver]
+  expect allowed(pending, state => decide(edit state, :withdraw, "owner:ann")) == [:owner]
+  expect allowed(pending, state => decide(edit state, :reject("no"), "owner:ann")).is_empty()
+  expect allowed(pending, state => decide(edit state, :withdraw)).is_empty()
+
+  var rejected = with_request()
+  decide(edit rejected, :reject("no"))
+  expect allowed(rejected, state => decide(edit state, :reject("no"))).is_empty()
+  expect allowed(rejected, state => add_request(edit state, "r1")).is_empty()
 }
