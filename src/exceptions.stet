@@ -39,7 +39,7 @@ fn Grant.exception_for(self, current: Risk, approver: Str, now: Moment) -> Excep
 
   Exception {
     approver,
-    reason: @reason,
+    grounds: :direct(@reason),
     granted_at: now,
     expires_at: @expires_at,
     accepted: current,

@@ -22,6 +22,8 @@ test "an exception holds until it expires, and leaves the deadline alone" with s
     granted = except_until(val, path, now() + day * 5)
     expect granted.text_at("status") == "excepted"
     expect granted.text_at("exception.approver") == "approver:val"
+    expect granted.text_at("exception.reason") == "The vendor's fix breaks billing."
+    expect granted.json_at("exception.request") == "null"
     move_clock(day * 4)
     expect status(path) == "excepted"
     move_clock(day)

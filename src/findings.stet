@@ -4,7 +4,7 @@ import server/http { Request, SignedIn }
 import server/verbs { Verbs }
 import ./access { Viewer }
 import ./finding { Finding }
-import ./history { Change }
+import ./history { Change, Granted }
 import ./names { MachineName, Name, PackageName, Vulnerability }
 import ./paging { PageSize }
 import ./risk { Exposure, Severity }
@@ -20,10 +20,13 @@ pub fn add_routes(edit router: http.Router<Text>) {
 pub data ExceptionView {
   approver: Text,
   reason: Text,
+  request: Text?,
   granted_at: Moment,
   expires_at: Moment,
   in_effect: Bool,
 }
+
+pub ExceptionView is Json { writes_null = true }
 
 pub data FindingView {
   id: Text,
@@ -73,7 +76,11 @@ pub fn view(
     returns: found.returns,
     exception: state.exceptions.get(key).map(granted => ExceptionView {
       approver: granted.approver,
-      reason: granted.reason,
+      reason: match granted.grounds {
+        :direct(reason) => reason
+        :request(id) => state.reason_for(id)
+      },
+      request: granted.request(),
       granted_at: granted.granted_at,
       expires_at: granted.expires_at,
       in_effect: stands.status is :excepted,
@@ -152,6 +159,14 @@ pub fn show_to(state: State, viewer: Viewer, id: Str, now: Moment) -> FindingVie
 
 data EventView is Json { at: Moment, by: Text, report: Text?, change: Change }
 
+fn with_reason(state: State, change: Change) -> Change {
+  if change is :exception_granted(granted) and granted.request is some(id) {
+    return :exception_granted(Granted { ..granted, reason: state.reason_for(id) })
+  }
+
+  change
+}
+
 fn show_history(
   caller: SignedIn<Text>,
   request: Request,
@@ -175,7 +190,8 @@ fn history_for(
     every item in result.items {
       (item.report is none or viewer.only_owner is none) and any number: Int {
         state.events.row((id, number)) is some(event)
-          and (item.at, item.by, item.change) == (event.at, event.source.by, event.change)
+          and (item.at, item.by, item.change)
+            == (event.at, event.source.by, with_reason(state, event.change))
       }
     }
   }
@@ -187,7 +203,7 @@ fn history_for(
     at: event.at,
     by: event.source.by,
     report: if viewer.sees_report_ids() { event.source.report } else { none },
-    change: event.change,
+    change: with_reason(state, event.change),
   })
 
   paging.Page { items, next: page.next }

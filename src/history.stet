@@ -8,7 +8,9 @@ pub data Opened { severity: Severity }
 pub data Rerated { from: Severity, to: Severity }
 pub data Returned { kept_age: Bool }
 pub data Backdated { first_seen: Moment }
-pub data Granted { reason: Text, expires_at: Moment }
+
+// A grant from a request is saved without its reason, which is filled in when it's shown.
+pub data Granted { reason: Text?, expires_at: Moment, request: Text? = none }
 
 pub type Change =
   | opened(Opened)

@@ -8,7 +8,8 @@ import ./findings { FindingView }
 import ./names { MachineName }
 import ./state { FindingKey, Machine, State }
 
-// The states may differ in any way at all, apart from the policy and the viewer's own machines.
+// The states may differ in any way at all, apart from the policy, the viewer's own machines, and
+// the reasons for those machines' exceptions.
 spec fn look_alike(a: State, b: State, viewer: Viewer) -> Bool {
   a.policy == b.policy
     and (every name: MachineName {
@@ -20,6 +21,8 @@ spec fn look_alike(a: State, b: State, viewer: Viewer) -> Bool {
       if viewer.may_know_of(a, key.0) {
         a.findings.row(key) == b.findings.row(key)
           and a.exceptions.row(key) == b.exceptions.row(key)
+          and (a.exceptions.row(key)?.grounds is not some(:request(id))
+            or a.requests.row(id)?.terms.reason == b.requests.row(id)?.terms.reason)
       }
     }
 }

@@ -1,19 +1,52 @@
 // Where a finding stands at one moment. Nothing here is stored but the exception itself, so no job
 // has to run when a deadline passes or an exception expires.
 import json { Json }
+import server/store
 import ./finding { Finding }
 import ./risk { Exposure, Policy, Risk }
 
 pub type Reason = Text
   where not it.is_blank() and it.size <= 4000, "must be 1 to 4000 bytes, and not blank"
 
+// A request's reason is saved once, and its exceptions have only its id. With a copy in each, the
+// largest request wouldn't fit in one change.
+pub type Grounds = direct(Reason) | request(Text)
+
 // `accepted` is the finding's risk when the exception was granted.
 pub data Exception {
+  approver: Text,
+  grounds: Grounds,
+  granted_at: Moment,
+  expires_at: Moment,
+  accepted: Risk,
+}
+
+pub Exception is store.Row {
+  version = 2
+  fn upgrade(take old: ExceptionV1) -> Exception {
+    Exception {
+      approver: old.approver,
+      grounds: :direct(old.reason),
+      granted_at: old.granted_at,
+      expires_at: old.expires_at,
+      accepted: old.accepted,
+    }
+  }
+}
+
+// Before there were requests, every exception was granted directly.
+data ExceptionV1 {
   approver: Text,
   reason: Reason,
   granted_at: Moment,
   expires_at: Moment,
   accepted: Risk,
+}
+
+pub ExceptionV1 is store.Row
+
+pub fn Exception.request(self) -> Text? {
+  if @grounds is :request(id) { id } else { none }
 }
 
 // The approver didn't agree to anything worse than they were shown.

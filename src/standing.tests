@@ -1,3 +1,4 @@
+import bytes
 import ./finding { Sighting }
 
 const seen = Moment.epoch()
@@ -19,7 +20,7 @@ test "an exception ends at the instant that it expires" {
   expires_at = seen + 24h * 20
   granted = Exception {
     approver: "val",
-    reason: "later",
+    grounds: :direct("later"),
     granted_at: seen,
     expires_at,
     accepted: high.risk(:internet),
@@ -34,4 +35,15 @@ test "an exception expires in the future, and within the policy's limit" {
     length => is_allowed_expiry(seen + length, risk.default_policy, seen)
   )
   expect allowed == [false, true, true, false]
+}
+
+test "an exception that an earlier release saved is a direct one" {
+  (approver, expires_at, accepted) = ("val", seen + 24h, high.risk(:internal))
+  var row = List<u8>()
+  bytes.write_row(
+    ExceptionV1 { approver, reason: "later", granted_at: seen, expires_at, accepted },
+    edit row,
+  )
+  expect bytes.read_row<Exception>(row)
+    == Exception { approver, grounds: :direct("later"), granted_at: seen, expires_at, accepted }
 }

@@ -13,7 +13,7 @@ import ./history
 import ./names { MachineName, Name, PackageName, Vulnerability }
 import ./risk { Exposure, Policy }
 import ./scanners
-import ./standing { Exception, Standing }
+import ./standing { Exception, Reason, Standing }
 
 pub data Machine { owner: Name?, exposure: Exposure }
 
@@ -91,6 +91,11 @@ pub const database = saved_state.Database<State>.new()
 
 pub fn State.machine_of(self, key: FindingKey) -> Machine {
   @machines.get(key.0) else panic("a report adds each machine that it names")
+}
+
+pub fn State.reason_for(self, request: Str) -> Reason {
+  asked = @requests.get(request) else panic("a request is never deleted")
+  asked.terms.reason
 }
 
 pub fn State.standing(

@@ -120,7 +120,7 @@ fn except_until(edit state: State, day: Int) {
   accepted = risk.Risk { severity: :high, exposure: :internet }
   state.exceptions.put(flaw, Exception {
     approver: "a",
-    reason: "r",
+    grounds: :direct("r"),
     granted_at: on_day(100),
     expires_at: on_day(day),
     accepted,
