@@ -1,6 +1,8 @@
 import server/scenarios { move_clock }
-import ./request_scenes { ask_as, findings_and_histories, path_of, refusal, with_fleet }
-import ./scenes { admin }
+import ./request_scenes {
+  approve_as, ask_as, findings_and_histories, overdue_for, path_of, refusal, with_fleet,
+}
+import ./scenes { admin, now }
 
 const day = 24h
 const note = `{"note":"Patch it this week."}`
@@ -25,6 +27,8 @@ test "a rejection or a withdrawal ends a request, and changes no finding" with s
     for path in [first, second] {
       expect refusal(cast.ann.post("{path}/withdraw", "")) == "409 not_pending"
       expect refusal(cast.val.post("{path}/reject", note)) == "409 not_pending"
+      expect refusal(approve_as(cast.val, path)) == "409 not_pending"
+      expect refusal(approve_as(cast.val, path, day * 100)) == "409 not_pending"
     }
 
     expect findings_and_histories() == before
@@ -44,8 +48,43 @@ test "only its owner withdraws a request, and only an approver decides otherwise
 
     for client in [cast.ann, cast.bo, cast.scanner, admin()] {
       expect client.post("{path}/reject", note).status() == 403
+      expect approve_as(client, path).status() == 403
     }
 
     expect cast.ann.get(path).json_at("decisions") == "[]"
+  })
+}
+
+test "an approver may shorten the expiry, and is held to the present policy" with scenarios {
+  with_fleet(cast => {
+    before = findings_and_histories()
+    asked = ask_as(cast.ann)
+    path = path_of(asked)
+    for lasts in [day * 21, 0s] {
+      expect refusal(approve_as(cast.val, path, lasts)) == "400 bad_expiry"
+    }
+
+    policy = admin().get("/policy").body
+    _ = admin().put("/policy", policy.replace(`"max_exception_days":90`, `"max_exception_days":10`))
+    expect refusal(approve_as(cast.val, path)) == "400 bad_expiry"
+    expect cast.ann.get(path).body == asked.body and findings_and_histories() == before
+
+    shorter = "{now() + day * 10}"
+    approved = approve_as(cast.val, path, day * 10)
+    expect approved.text_at("expires_at") == asked.text_at("expires_at")
+    expect approved.text_at("decisions.0.expires_at") == shorter
+    expect cast.ann.get("/findings").text_at("items.0.exception.expires_at") == shorter
+  })
+}
+
+test "at its expiry a pending request lapses, and an approved one stops excusing" with scenarios {
+  with_fleet(cast => {
+    (first, second) = (path_of(ask_as(cast.ann, lasts: 3s)), path_of(ask_as(cast.ann, lasts: 3s)))
+    expect approve_as(cast.val, second).status() == 200 and overdue_for(cast.ann) == 0
+    move_clock(3s)
+    expect cast.ann.get(first).text_at("status") == "lapsed"
+    expect cast.val.get("/exception-requests?status=pending").int_at("items.size") == 0
+    expect refusal(approve_as(cast.val, first)) == "409 not_pending"
+    expect cast.ann.get(second).text_at("status") == "approved" and overdue_for(cast.ann) == 3
   })
 }

@@ -15,21 +15,22 @@ pub data Terms {
   expires_at: Moment,
 }
 
-// A rejection has the approver's note.
-pub type Action = reject(Reason) | withdraw
+// An approval has the time when its exceptions expire, and a rejection has the approver's note.
+pub type Action = approve(Moment) | reject(Reason) | withdraw
 
 pub data Decision { action: Action, by: Text, at: Moment }
 
 // Its decisions are oldest first.
 pub data ExceptionRequest { terms: Terms, decisions: List<Decision> = [] }
 
-pub type Status = pending | lapsed | rejected | withdrawn
+pub type Status = pending | lapsed | approved | rejected | withdrawn
 pub Status is Json
 
 // A lapse isn't stored, so no job has to run when a request expires.
 pub fn ExceptionRequest.status(self, now: Moment) -> Status {
   last = @decisions.last() else return if now < @terms.expires_at { :pending } else { :lapsed }
   match last.action {
+    :approve(_) => :approved
     :reject(_) => :rejected
     :withdraw => :withdrawn
   }
@@ -41,8 +42,20 @@ pub fn ExceptionRequest.decided(self, decision: Decision) -> ExceptionRequest {
     fail error.conflict("the request is {status}", code: "not_pending")
   }
 
+  if decision.action is :approve(expires_at) {
+    error.check(
+      expires_at <= @terms.expires_at,
+      "expires_at is later than was asked",
+      code: "bad_expiry",
+    )
+  }
+
   ExceptionRequest { ..self, decisions: @decisions + [decision] }
 }
 
+// What an approval did about one finding.
+pub type Outcome = moved | closed | risk_changed | already_excepted | granted
+pub Outcome is Json
+
 // One of a request's findings. `asked` is its risk when the request was made.
-pub data Held { asked: Risk }
+pub data Held { asked: Risk, outcome: Outcome? = none }

@@ -3,7 +3,7 @@ import json { Json }
 import server/http { Request, SignedIn }
 import server/verbs { Verbs }
 import ./access { Viewer }
-import ./exception_request { Decision, ExceptionRequest, Held, Status, Terms }
+import ./exception_request { Decision, ExceptionRequest, Held, Outcome, Status, Terms }
 import ./findings
 import ./names { MachineName, Name, PackageName, Vulnerability }
 import ./paging { PageSize }
@@ -17,14 +17,40 @@ pub fn add_routes(edit router: http.Router<Text>) {
   router.read("GET /exception-requests/:id/findings", list_findings)
 }
 
-pub data DecisionView { action: Text, by: Text, at: Moment, note: Text? = none }
+pub data DecisionView {
+  action: Text,
+  by: Text,
+  at: Moment,
+  expires_at: Moment? = none,
+  note: Text? = none,
+}
+
 pub DecisionView is Json
 
 fn decision_view(decision: Decision) -> DecisionView {
   Decision { action, by, at } = decision
   match action {
+    :approve(expires_at) => DecisionView { action: "approve", by, at, expires_at }
     :reject(note) => DecisionView { action: "reject", by, at, note }
     :withdraw => DecisionView { action: "withdraw", by, at }
+  }
+}
+
+pub data Outcomes {
+  moved: Int = 0,
+  closed: Int = 0,
+  risk_changed: Int = 0,
+  already_excepted: Int = 0,
+  granted: Int = 0,
+}
+
+fn Outcomes.add(edit self, outcome: Outcome) {
+  match outcome {
+    :moved => @moved += 1
+    :closed => @closed += 1
+    :risk_changed => @risk_changed += 1
+    :already_excepted => @already_excepted += 1
+    :granted => @granted += 1
   }
 }
 
@@ -39,6 +65,7 @@ pub data RequestView {
   status: Status,
   counts: Counts,
   decisions: List<DecisionView>,
+  outcomes: Outcomes?,
 }
 
 pub RequestView is Json { writes_null = true }
@@ -61,8 +88,13 @@ fn view(
   asked: ExceptionRequest,
   now: Moment,
 ) -> RequestView {
-  var counts = Counts {}
-  for held in visible_findings(state, viewer, id) { counts.add(held.asked.severity) }
+  var counts = Counts {}, outcomes = Outcomes {}
+  for held in visible_findings(state, viewer, id) {
+    counts.add(held.asked.severity)
+    if held.outcome is some(outcome) { outcomes.add(outcome) }
+  }
+
+  status = asked.status(now)
   Terms { owner, package, vulnerability, reason, requested_at, expires_at } = asked.terms
   RequestView {
     id,
@@ -72,9 +104,10 @@ fn view(
     reason,
     requested_at,
     expires_at,
-    status: asked.status(now),
+    status,
     counts,
     decisions: asked.decisions.map(decision_view),
+    outcomes: if status is :approved { some(outcomes) } else { none },
   }
 }
 
@@ -113,6 +146,7 @@ data HeldView {
   vulnerability: Vulnerability,
   severity: Severity,
   exposure: Exposure,
+  outcome: Outcome?,
 }
 
 HeldView is Json { writes_null = true }
@@ -126,6 +160,7 @@ fn held_view(key: HeldKey, held: Held) -> HeldView {
     vulnerability,
     severity: held.asked.severity,
     exposure: held.asked.exposure,
+    outcome: held.outcome,
   }
 }
 

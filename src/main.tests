@@ -77,6 +77,7 @@ fn set_up_owner(name: Str) -> Customer {
       "PUT /policy",
       "PUT /machines/:name",
       "/findings/:id/exception",
+      "/exception-requests/:id/approve",
       "/exception-requests/:id/reject",
     ],
     leavers: [

@@ -1,4 +1,5 @@
 // Helpers for the tests of requests for exceptions.
+import json
 import server/scenarios { Reply, TestClient }
 import ./scenes { admin, days_ago, describe, now, signed_in, submit, with_server }
 
@@ -54,4 +55,10 @@ pub fn column(page: Reply, field: Str) -> List<Text> {
 pub fn findings_and_histories() -> List<Text> {
   page = admin().get("/findings")
   column(page, "id").map(id => admin().get("/findings/{id}/history").body) + [page.body]
+}
+
+// With no `lasts`, it's approved for as long as was asked.
+pub fn approve_as(client: TestClient, path: Str, lasts: Duration? = none) -> Reply {
+  length = lasts else return client.post("{path}/approve", `{}`)
+  client.post("{path}/approve", json.object().put("expires_at", now() + length).finish())
 }

@@ -50,6 +50,8 @@ pub type HeldKey = (Text, MachineName, PackageName, Vulnerability)
 
 pub fn held_key(request: Str, key: FindingKey) -> HeldKey { (request, key.0, key.1, key.2) }
 
+pub fn finding_of(key: HeldKey) -> FindingKey { (key.1, key.2, key.3) }
+
 // What one report held, and what it did to the findings.
 pub data Tally {
   machines: Int = 0,
@@ -91,6 +93,10 @@ pub const database = saved_state.Database<State>.new()
 
 pub fn State.machine_of(self, key: FindingKey) -> Machine {
   @machines.get(key.0) else panic("a report adds each machine that it names")
+}
+
+fn State.status_of(self, request: Str, now: Moment) -> exception_request.Status? {
+  @requests.read(request, asked => asked.status(now))
 }
 
 pub fn State.reason_for(self, request: Str) -> Reason {
@@ -238,11 +244,23 @@ pub State is saved_state.Stored {
 
     tx.guard_rule("a request gains one decision at a time, from someone who may make it", in_turn)
 
-    held_from_start = held.all_changes(before.held, ((id, _, _, _), was, _) => {
-      was is none and requests.has(id) and not before.requests.has(id)
+    held_from_start = held.all_changes(before.held, ((id, _, _, _), was, now) => {
+      known = was else return requests.has(id) and not before.requests.has(id)
+      now?.asked == known.asked
     })
 
     tx.guard_rule("a request's findings and their risks are set when it's made", held_from_start)
+
+    as_asked = exceptions.all_changes(before.exceptions, (key, _, now) => {
+      granted = now else return true
+      id = granted.request() else return true
+      before.status_of(id, tx.now) == :pending
+        and after.status_of(id, tx.now) == :approved
+        and before.held.get(held_key(id, key)) is some(one)
+        and granted.accepted.is_no_worse_than(one.asked)
+    })
+
+    tx.guard_rule("a request grants only at its approval, and only what it asked for", as_asked)
 
     is_fixed = events.all_old_rows(before.events, _ => false)
       and reports.all_old_rows(before.reports, _ => false)

@@ -194,3 +194,47 @@ test "a request gains one decision at a time, from someone who may make it" {
   expect allowed(rejected, state => decide(edit state, :reject("no"))).is_empty()
   expect allowed(rejected, state => add_request(edit state, "r1")).is_empty()
 }
+
+fn grant_from(
+  edit state: State,
+  request: Str,
+  key: FindingKey = flaw,
+  accepted: risk.Risk = held_high.asked,
+) {
+  state.exceptions.put(key, Exception {
+    approver: "a",
+    grounds: :request(request),
+    granted_at: on_day(100),
+    expires_at: on_day(110),
+    accepted,
+  })
+}
+
+fn allowed_in_decision(before: State, action: Action, make_edit: fn(edit State)) -> Bool {
+  roles = allowed(before, state => {
+    decide(edit state, action)
+    make_edit(edit state)
+  })
+
+  roles == [:approver]
+}
+
+test "a request grants only at its approval, and only what it asked for" {
+  (pending, approval) = (with_request(), Action.approve(on_day(110)))
+  other: FindingKey = (web, "ssl", Vulnerability("CVE-2"))
+  worse = risk.Risk { severity: :critical, exposure: :internet }
+  expect allowed_in_decision(pending, approval, state => grant_from(edit state, "r1"))
+  expect not allowed_in_decision(pending, approval, state => grant_from(edit state, "r1", other))
+  expect not allowed_in_decision(
+    pending,
+    approval,
+    state => grant_from(edit state, "r1", flaw, worse),
+  )
+  expect not allowed_in_decision(pending, :reject("no"), state => grant_from(edit state, "r1"))
+  expect allowed(pending, state => grant_from(edit state, "r1")).is_empty()
+
+  var approved = with_request()
+  decide(edit approved, approval)
+  expect allowed(approved, state => grant_from(edit state, "r1")).is_empty()
+  expect allowed(approved, state => decide(edit state, approval)).is_empty()
+}
