@@ -3,12 +3,12 @@ import json { Json }
 import server/http { Request, Response, SignedIn }
 import server/verbs { Verbs }
 import ./access
-import ./exception_request { Action, Decision }
+import ./exception_request { Action, Decision, ExceptionRequest, Terms }
 import ./exception_requests
 import ./exceptions
 import ./granting { Offer }
 import ./standing { Reason }
-import ./state { database }
+import ./state { State, database }
 
 // A decision is one change, so that it counts whole or not at all.
 const large = http.Options { cpu: 30s, time_limit: 2m }
@@ -18,6 +18,7 @@ pub fn add_routes(edit router: http.Router<Text>) {
     group.write("POST /exception-requests/:id/approve", approve)
     group.write("POST /exception-requests/:id/reject", reject)
     group.write("POST /exception-requests/:id/withdraw", withdraw)
+    group.write("POST /exception-requests/:id/revoke", revoke)
   })
 }
 
@@ -33,23 +34,8 @@ fn approve(
   body: http.Later<Approval>,
 ) -> Response {
   access.permit(caller, :grant_exceptions)
-  (viewer, sent) = (access.viewer_for(caller), body.read())
-  database.write(request, caller, (state, tx) => {
-    asked = access.request(state, viewer, id)
-    expires_at = sent.expires_at else asked.terms.expires_at
-    decision = Decision { action: :approve(expires_at), by: tx.user_id, at: tx.now }
-    state.requests.put(id, asked.decided(decision))
-    exceptions.check_expiry(expires_at, state.policy, tx.now)
-    granting.grant_all(edit state, Offer {
-      request: id,
-      owner: asked.terms.owner,
-      approver: tx.user_id,
-      at: tx.now,
-      expires_at,
-    })
-
-    http.json_of(200, exception_requests.show_to(state, viewer, id, tx.now))
-  })
+  sent = body.read()
+  decide(caller, request, id, terms => :approve(sent.expires_at else terms.expires_at))
 }
 
 data Rejection is Json { note: Reason }
@@ -62,19 +48,48 @@ fn reject(
 ) -> Response {
   access.permit(caller, :grant_exceptions)
   sent = body.read()
-  decide(caller, request, id, :reject(sent.note))
+  decide(caller, request, id, _ => :reject(sent.note))
 }
 
 fn withdraw(caller: SignedIn<Text>, request: Request, id: Str) -> Response {
   access.permit(caller, :ask_for_exceptions)
-  decide(caller, request, id, :withdraw)
+  decide(caller, request, id, _ => :withdraw)
 }
 
-fn decide(caller: SignedIn<Text>, request: Request, id: Str, action: Action) -> Response {
+fn revoke(caller: SignedIn<Text>, request: Request, id: Str) -> Response {
+  access.permit(caller, :grant_exceptions)
+  decide(caller, request, id, _ => :revoke)
+}
+
+fn decide(
+  caller: SignedIn<Text>,
+  request: Request,
+  id: Str,
+  action_for: pure fn(Terms) -> Action,
+) -> Response {
   viewer = access.viewer_for(caller)
   database.write(request, caller, (state, tx) => {
     asked = access.request(state, viewer, id)
-    state.requests.put(id, asked.decided(Decision { action, by: tx.user_id, at: tx.now }))
+    apply(edit state, id, asked, Decision {
+      action: action_for(asked.terms),
+      by: tx.user_id,
+      at: tx.now,
+    })
+
     http.json_of(200, exception_requests.show_to(state, viewer, id, tx.now))
   })
+}
+
+fn apply(edit state: State, id: Str, asked: ExceptionRequest, decision: Decision) {
+  state.requests.put(id, asked.decided(decision))
+  Decision { action, by, at } = decision
+  match action {
+    :approve(expires_at) => {
+      exceptions.check_expiry(expires_at, state.policy, at)
+      offer = Offer { request: id, owner: asked.terms.owner, approver: by, at, expires_at }
+      granting.grant_all(edit state, offer)
+    }
+    :revoke => granting.revoke_all(edit state, id, by, at)
+    :reject(_) | :withdraw => {}
+  }
 }

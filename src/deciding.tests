@@ -29,6 +29,7 @@ test "a rejection or a withdrawal ends a request, and changes no finding" with s
       expect refusal(cast.val.post("{path}/reject", note)) == "409 not_pending"
       expect refusal(approve_as(cast.val, path)) == "409 not_pending"
       expect refusal(approve_as(cast.val, path, day * 100)) == "409 not_pending"
+      expect refusal(cast.val.post("{path}/revoke", "")) == "409 not_approved"
     }
 
     expect findings_and_histories() == before
@@ -49,8 +50,11 @@ test "only its owner withdraws a request, and only an approver decides otherwise
     for client in [cast.ann, cast.bo, cast.scanner, admin()] {
       expect client.post("{path}/reject", note).status() == 403
       expect approve_as(client, path).status() == 403
+      expect client.post("{path}/revoke", "").status() == 403
     }
 
+    expect refusal(cast.val.post("{path}/revoke", "")) == "409 not_approved"
+    expect cast.val.post("{path}/approve", `{"expires_at":null}`).status() == 400
     expect cast.ann.get(path).json_at("decisions") == "[]"
   })
 }

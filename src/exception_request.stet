@@ -16,14 +16,14 @@ pub data Terms {
 }
 
 // An approval has the time when its exceptions expire, and a rejection has the approver's note.
-pub type Action = approve(Moment) | reject(Reason) | withdraw
+pub type Action = approve(Moment) | reject(Reason) | withdraw | revoke
 
 pub data Decision { action: Action, by: Text, at: Moment }
 
 // Its decisions are oldest first.
 pub data ExceptionRequest { terms: Terms, decisions: List<Decision> = [] }
 
-pub type Status = pending | lapsed | approved | rejected | withdrawn
+pub type Status = pending | lapsed | approved | rejected | withdrawn | revoked
 pub Status is Json
 
 // A lapse isn't stored, so no job has to run when a request expires.
@@ -33,12 +33,17 @@ pub fn ExceptionRequest.status(self, now: Moment) -> Status {
     :approve(_) => :approved
     :reject(_) => :rejected
     :withdraw => :withdrawn
+    :revoke => :revoked
   }
 }
 
 pub fn ExceptionRequest.decided(self, decision: Decision) -> ExceptionRequest {
   status = @status(decision.at)
-  if status is not :pending {
+  if decision.action is :revoke {
+    if status is not :approved {
+      fail error.conflict("the request is {status}", code: "not_approved")
+    }
+  } else if status is not :pending {
     fail error.conflict("the request is {status}", code: "not_pending")
   }
 

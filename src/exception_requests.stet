@@ -33,6 +33,7 @@ fn decision_view(decision: Decision) -> DecisionView {
     :approve(expires_at) => DecisionView { action: "approve", by, at, expires_at }
     :reject(note) => DecisionView { action: "reject", by, at, note }
     :withdraw => DecisionView { action: "withdraw", by, at }
+    :revoke => DecisionView { action: "revoke", by, at }
   }
 }
 
@@ -107,7 +108,7 @@ fn view(
     status,
     counts,
     decisions: asked.decisions.map(decision_view),
-    outcomes: if status is :approved { some(outcomes) } else { none },
+    outcomes: if status is :approved | :revoked { some(outcomes) } else { none },
   }
 }
 

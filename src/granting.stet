@@ -47,3 +47,13 @@ fn grant_one(edit state: State, offer: Offer, key: FindingKey, asked: Risk) -> O
 
   :granted
 }
+
+pub fn revoke_all(edit state: State, request: Str, approver: Str, at: Moment) {
+  event = Event { at, source: Source { by: approver }, change: :exception_revoked }
+  for held in state.held.all().under(request).keys() {
+    key = finding_of(held)
+    if state.exceptions.get(key)?.grounds != some(:request(request)) { continue }
+    state.exceptions.remove(key)
+    history.add(edit state.events, finding_id(key), event)
+  }
+}

@@ -80,3 +80,53 @@ test "an approval leaves an exception only if it's in effect and lasts as long" 
     expect admin().get(finding("web-1", "CVE-1")).body == kept.body
   })
 }
+
+test "revoking a request leaves direct grants, and restores none that it replaced" with scenarios {
+  with_fleet(cast => {
+    _ = except_until(cast.val, finding("web-1", "CVE-1"), now() + day * 30)
+    _ = except_until(cast.val, finding("web-2", "CVE-1"), now() + day * 5)
+    path = path_of(ask_as(cast.ann))
+    outcomes = approve_as(cast.val, path, day * 10).json_at("outcomes")
+    expect outcomes == `{"moved":0,"closed":0,"risk_changed":0,"already_excepted":1,"granted":5}`
+    _ = except_until(cast.val, finding("web-3", "CVE-1"), now() + day)
+
+    revoked = cast.val.post("{path}/revoke", "")
+    expect revoked.text_at("status") == "revoked" and revoked.json_at("outcomes") == outcomes
+    expect [0, 1].map(at => revoked.text_at("decisions.{at}.action")) == ["approve", "revoke"]
+    own = cast.ann.get("/findings")
+    expect column(own, "status") == ["excepted", "open", "overdue", "open", "excepted", "open"]
+    histories = column(own, "id").map(id => cast.ann.get("/findings/{id}/history"))
+    expect histories.map(events => events.contains("exception_revoked"))
+      == [false, true, true, true, false, true]
+    expect refusal(cast.val.post("{path}/revoke", "")) == "409 not_approved"
+    expect refusal(approve_as(cast.val, path)) == "409 not_pending"
+  })
+}
+
+test "revoking a request leaves the exceptions that a later one gave" with scenarios {
+  with_fleet(cast => {
+    first = path_of(ask_as(cast.ann))
+    _ = describe("web-1", "ann", "internet")
+    approved = approve_as(cast.val, first)
+    expect approved.int_at("outcomes.risk_changed") == 2
+      and approved.int_at("outcomes.granted") == 4
+    second = path_of(ask_as(cast.ann, lasts: day * 30))
+    expect approve_as(cast.val, second).int_at("outcomes.granted") == 6
+    expect cast.val.post("{first}/revoke", "").status() == 200
+    expect cast.ann.get("/findings?status=excepted").int_at("items.size") == 6
+  })
+}
+
+test "revoking a request reaches findings that have since closed or changed hands" with scenarios {
+  with_fleet(cast => {
+    path = path_of(ask_as(cast.ann))
+    _ = approve_as(cast.val, path)
+    _ = submit(cast.scanner, days_ago(1), ["web-2 linux"])
+    _ = describe("web-3", "bo", "internal")
+    expect cast.val.delete("{finding("web-1", "CVE-1")}/exception").status() == 204
+    expect cast.val.post("{path}/revoke", `{}`).status() == 200
+    expect not admin().get("/findings").contains("in_effect")
+    expect column(admin().get("{finding("web-1", "CVE-1")}/history"), "change.type")
+      == ["opened", "exception_granted", "exception_revoked"]
+  })
+}

@@ -4,7 +4,7 @@ import server/access_test { Customer }
 import server/request_search
 import server/scenarios { anonymous, as_user }
 import server/two_worlds
-import ./request_scenes { ask_as, path_of }
+import ./request_scenes { approve_as, ask_as, path_of }
 import ./scenes { admin, days_ago, describe, now, report, signed_in, submit, with_server }
 
 test "when one report is sent three times at once, it's applied once" with scenarios {
@@ -54,7 +54,8 @@ test "whatever fails, a report is saved whole or not at all, and a retry counts 
   })
 }
 
-// An owner with one machine, which has an excepted finding and an overdue one.
+// An owner with one machine, which has an excepted finding and an overdue one. They have a revoked
+// request and a pending one.
 fn set_up_owner(name: Str) -> Customer {
   (scanner, approver) = (signed_in("nightly", "scanner"), signed_in("val", "approver"))
   machine = "{name}-web"
@@ -67,7 +68,11 @@ fn set_up_owner(name: Str) -> Customer {
   _ = admin().put("/policy", admin().get("/policy").body)
   spare = scenes.issue_key(name, "owner")
   owner = signed_in(name, "owner")
-  _ = path_of(ask_as(owner, "\"package\":\"{name}-zip\",\"machines\":[\"{machine}\"]"))
+  scope = "\"package\":\"{name}-zip\",\"machines\":[\"{machine}\"]"
+  revoked = path_of(ask_as(owner, scope))
+  _ = approve_as(approver, revoked)
+  _ = approver.post("{revoked}/revoke", "")
+  _ = path_of(ask_as(owner, scope))
   Customer {
     people: [owner],
     staff: [admin(), approver, scanner],
@@ -79,6 +84,7 @@ fn set_up_owner(name: Str) -> Customer {
       "/findings/:id/exception",
       "/exception-requests/:id/approve",
       "/exception-requests/:id/reject",
+      "/exception-requests/:id/revoke",
     ],
     leavers: [
       (

@@ -262,6 +262,16 @@ pub State is saved_state.Stored {
 
     tx.guard_rule("a request grants only at its approval, and only what it asked for", as_asked)
 
+    only_its_own = requests.all_changes(before.requests, (id, _, _) => {
+      status = after.status_of(id, tx.now)
+      exceptions.all_changes(before.exceptions, (_, was, now) => match now {
+        some(granted) => granted.grounds == :request(id)
+        none => status == :revoked and was?.grounds == some(:request(id))
+      })
+    })
+
+    tx.guard_rule("a request grants or revokes only its own exceptions", only_its_own)
+
     is_fixed = events.all_old_rows(before.events, _ => false)
       and reports.all_old_rows(before.reports, _ => false)
     kept_history = tx.keeps_rule("history and receipts are never rewritten", is_fixed)

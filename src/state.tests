@@ -238,3 +238,20 @@ test "a request grants only at its approval, and only what it asked for" {
   expect allowed(approved, state => grant_from(edit state, "r1")).is_empty()
   expect allowed(approved, state => decide(edit state, approval)).is_empty()
 }
+
+test "a request grants or revokes only its own exceptions" {
+  expect not allowed_in_decision(
+    with_request(),
+    :reject("no"),
+    state => except_until(edit state, 110),
+  )
+
+  var approved = with_request()
+  decide(edit approved, :approve(on_day(110)))
+  grant_from(edit approved, "r1")
+  expect allowed_in_decision(approved, :revoke, state => state.exceptions.remove(flaw))
+  grant_from(edit approved, "r2")
+  expect not allowed_in_decision(approved, :revoke, state => state.exceptions.remove(flaw))
+  except_until(edit approved, 110)
+  expect not allowed_in_decision(approved, :revoke, state => state.exceptions.remove(flaw))
+}
