@@ -2,7 +2,7 @@
 // other owners are sent.
 import server/scenarios { Reply, TestClient, anonymous }
 import server/two_worlds { Worlds }
-import ./request_scenes { ask_as, path_of }
+import ./request_scenes { approve_as, ask_as, path_of }
 import ./scenes { days_ago, describe, except_until, now, signed_in, submit, with_server }
 
 data Cast { scanner: TestClient, approver: TestClient, mo: TestClient, others: List<TestClient> }
@@ -70,6 +70,18 @@ test "no other owner can tell that Mo has asked for exceptions" with scenarios {
     _ = path_of(ask_as(cast.others[0], `"package":"ssl"`))
     worlds.also_get(["/exception-requests?limit=1", "/exception-requests?owner=mo"])
     cast.hide(edit worlds, () => ask_as(cast.mo, `"package":"ssl"`))
+  })
+}
+
+test "a request tells its owner nothing of a machine that has gone to Mo" with scenarios {
+  set_time_limit(2m)
+  two_worlds.run(with_server, worlds => {
+    cast = set_up(edit worlds)
+    path = path_of(ask_as(cast.others[0], `"package":"ssl"`))
+    _ = describe("ann-web", "mo", "internal")
+    worlds.also_get([path, "{path}/findings"])
+    cast.hide(edit worlds, () => submit(cast.scanner, days_ago(20), ["ann-web ssl"]))
+    _ = approve_as(cast.approver, path)
   })
 }
 

@@ -1,3 +1,4 @@
+import tasks
 import server/scenarios { move_clock }
 import ./request_scenes {
   approve_as, ask_as, findings_and_histories, overdue_for, path_of, refusal, with_fleet,
@@ -90,5 +91,57 @@ test "at its expiry a pending request lapses, and an approved one stops excusing
     expect cast.val.get("/exception-requests?status=pending").int_at("items.size") == 0
     expect refusal(approve_as(cast.val, first)) == "409 not_pending"
     expect cast.ann.get(second).text_at("status") == "approved" and overdue_for(cast.ann) == 3
+  })
+}
+
+fn excepted() -> Int {
+  admin().get("/findings?status=excepted").int_at("items.size")
+}
+
+test "of several decisions at once, just one counts" with scenarios {
+  with_fleet(cast => {
+    path = path_of(ask_as(cast.ann))
+    replies = simulate(only: [], () => tasks.map_index(4, i => match i {
+      0 => cast.ann.post("{path}/withdraw", "")
+      1 => cast.val.post("{path}/reject", note)
+      else => approve_as(cast.val, path)
+    }))
+
+    expect replies.map(reply => reply.status()).sorted() == [200, 409, 409, 409]
+    decided = cast.val.get(path)
+    expect decided.int_at("decisions.size") == 1
+      and replies.any(reply => reply.body == decided.body)
+    expect excepted() == if decided.text_at("status") == "approved" { 6 } else { 0 }
+  })
+}
+
+test "a direct grant that races with a request's revocation stands" with scenarios {
+  with_fleet(cast => {
+    (path, finding) = (path_of(ask_as(cast.ann)), scenes.first_finding("machine=web-1"))
+    _ = approve_as(cast.val, path)
+    _ = simulate(only: [], () => tasks.map_index(2, i => {
+      if i == 0 {
+        cast.val.post("{path}/revoke", "")
+      } else {
+        scenes.except_until(cast.val, finding, now() + day)
+      }
+    }))
+
+    expect excepted() == 1 and cast.ann.get(finding).text_at("status") == "excepted"
+  })
+}
+
+test "whatever fails, an approval or a revocation is saved whole or not at all" with scenarios {
+  with_fleet(cast => {
+    path = path_of(ask_as(cast.ann))
+    (action, new_status) = each(("approve", "approved"), ("revoke", "revoked"))
+    if action == "revoke" { _ = approve_as(cast.val, path) }
+    reply = simulate(() => cast.val.post("{path}/{action}", `{}`))
+
+    saved = cast.val.get(path)
+    if reply.end is :status(200) { expect saved.text_at("status") == new_status }
+    expect excepted() == if saved.text_at("status") == "approved" { 6 } else { 0 }
+    events = findings_and_histories().sum(body => body.count(`"type":"exception_`))
+    expect events == 6 * saved.int_at("decisions.size")
   })
 }
