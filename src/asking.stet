@@ -48,20 +48,64 @@ fn ask(caller: SignedIn<Text>, request: Request, body: http.Later<Asked>) -> Res
   })
 }
 
+spec fn is_open_match(state: State, terms: Terms, key: FindingKey) -> Bool {
+  state.findings.row(key) is some(found)
+    and found.closed_at is none
+    and (terms.package is none or terms.package == key.1)
+    and (terms.vulnerability is none or terms.vulnerability == key.2)
+}
+
+spec fn is_in_scope(state: State, viewer: Viewer, named: MachineNames?, name: MachineName) -> Bool {
+  viewer.may_know_of(state, name) and (named is not some(wanted) or wanted.has(name))
+}
+
+spec fn is_held_as_it_is(state: State, id: Str, key: FindingKey) -> Bool {
+  state.held.row(held_key(id, key)) is some(held)
+    and held.outcome is none
+    and state.findings.row(key)?.latest.severity == held.asked.severity
+    and state.machines.row(key.0)?.exposure == held.asked.exposure
+}
+
 fn record(edit state: State, viewer: Viewer, id: Str, terms: Terms, named: MachineNames?) {
+  // Asking changes no finding, and no exception or history.
+  claim identical(state, State { ..old state, requests: state.requests, held: state.held })
+
+  // The request gets each matching finding at its present risk, and no other.
+  claim if succeeds {
+    every key: FindingKey {
+      if is_in_scope(old state, viewer, named, key.0) and is_open_match(old state, terms, key) {
+        is_held_as_it_is(state, id, key)
+      } else {
+        state.held.row(held_key(id, key)) == (old state).held.row(held_key(id, key))
+      }
+    }
+  }
+
   keys = matching_findings(state, machines_to_search(state, viewer, named), terms)
   if keys.is_empty() {
     fail error.conflict("no open finding matches", code: "no_findings")
   }
 
   state.requests.insert(id, ExceptionRequest { terms })
-  for key in keys {
+  for done, key in keys {
+    invariant every other: FindingKey {
+      if keys[..done].has(other) {
+        is_held_as_it_is(state, id, other)
+      } else {
+        state.held.row(held_key(id, other)) == (old state).held.row(held_key(id, other))
+      }
+    }
+
     found = state.findings.get(key) else panic("an index has only stored rows")
     state.held.put(held_key(id, key), Held { asked: found.risk(state.machine_of(key).exposure) })
   }
 }
 
 fn machines_to_search(state: State, viewer: Viewer, named: MachineNames?) -> List<MachineName> {
+  claim if succeeds {
+    every name: MachineName { result.has(name) == is_in_scope(state, viewer, named, name) }
+  }
+
   wanted = named
     else return state.machines.all().keys().filter(name => viewer.sees_machine_named(state, name))
 
@@ -70,8 +114,18 @@ fn machines_to_search(state: State, viewer: Viewer, named: MachineNames?) -> Lis
 }
 
 fn matching_findings(state: State, machines: [MachineName], terms: Terms) -> List<FindingKey> {
+  claim if succeeds {
+    every key: FindingKey {
+      result.has(key) == (machines.has(key.0) and is_open_match(state, terms, key))
+    }
+  }
+
   var keys = List<FindingKey>()
-  for name in machines {
+  for done, name in machines {
+    invariant every key: FindingKey {
+      keys.has(key) == (machines[..done].has(key.0) and is_open_match(state, terms, key))
+    }
+
     open_keys = state.findings.all_with_key(it => it.open_on, name).keys()
     keys.append(open_keys.filter(((_, package, vulnerability)) => {
       findings.matches(terms.package, package)

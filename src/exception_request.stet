@@ -38,6 +38,17 @@ pub fn ExceptionRequest.status(self, now: Moment) -> Status {
 }
 
 pub fn ExceptionRequest.decided(self, decision: Decision) -> ExceptionRequest {
+  spec is_pending = @decisions.is_empty() and decision.at < @terms.expires_at
+  claim succeeds == match decision.action {
+    :approve(expires_at) => is_pending and expires_at <= @terms.expires_at
+    :reject(_) | :withdraw => is_pending
+    :revoke => @decisions.last()?.action is some(:approve(_))
+  }
+
+  claim if succeeds {
+    result.terms == @terms and result.decisions == @decisions + [decision]
+  }
+
   status = @status(decision.at)
   if decision.action is :revoke {
     if status is not :approved {
