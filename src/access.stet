@@ -75,6 +75,11 @@ pub spec fn Viewer.may_know_of(self, state: State, name: MachineName) -> Bool {
     and (@only_owner is none or machine.owner == @only_owner)
 }
 
+pub spec fn Viewer.may_know_of_request(self, state: State, id: Str) -> Bool {
+  state.requests.row(id) is some(asked)
+    and (@only_owner is none or @only_owner == asked.terms.owner)
+}
+
 pub fn viewer_for(caller: SignedIn<Text>) -> Viewer {
   spec is_staff = caller.role == Role.admin.number or caller.role == Role.approver.number
   claim succeeds == (is_staff or caller.role == Role.owner.number)
@@ -100,6 +105,8 @@ pub fn Viewer.sees(self, machine: Machine) -> Bool {
 }
 
 pub fn Viewer.sees_machine_named(self, state: State, name: MachineName) -> Bool {
+  claim result == @may_know_of(state, name)
+
   state.machines.read(name, machine => @sees(machine)) == true
 }
 
@@ -138,6 +145,9 @@ pub fn finding(state: State, viewer: Viewer, id: Str) -> (FindingKey, Finding, M
 }
 
 pub fn request(state: State, viewer: Viewer, id: Str) -> ExceptionRequest {
+  claim succeeds == viewer.may_know_of_request(state, id)
+  claim if succeeds { state.requests.row(id) == result }
+
   asked = error.found(state.requests.get(id))
   if not viewer.sees_request(asked) { fail error.not_found() }
   asked

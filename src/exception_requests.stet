@@ -72,11 +72,15 @@ pub data RequestView {
 pub RequestView is Json { writes_null = true }
 
 // A machine may have changed hands since the request, so its counts are worked out for each reader.
-fn visible_findings(state: State, viewer: Viewer, id: Str) -> List<Held> {
-  var visible = List<Held>()
+fn visible_findings(state: State, viewer: Viewer, id: Str) -> List<(HeldKey, Held)> {
+  claim every (key, held) in result {
+    key.0 == id and viewer.may_know_of(state, key.1) and state.held.row(key) == held
+  }
+
+  var visible = List<(HeldKey, Held)>()
   for row in state.held.all().under(id) {
-    (_, machine, _, _) = row.key()
-    if viewer.sees_machine_named(state, machine) { visible.push(row.value()) }
+    key = row.key()
+    if viewer.sees_machine_named(state, key.1) { visible.push((key, row.value())) }
   }
 
   visible
@@ -90,7 +94,7 @@ fn view(
   now: Moment,
 ) -> RequestView {
   var counts = Counts {}, outcomes = Outcomes {}
-  for held in visible_findings(state, viewer, id) {
+  for (_, held) in visible_findings(state, viewer, id) {
     counts.add(held.asked.severity)
     if held.outcome is some(outcome) { outcomes.add(outcome) }
   }
@@ -120,6 +124,8 @@ fn list(caller: SignedIn<Text>, request: Request, search: Search) -> paging.Page
 }
 
 fn list_for(state: State, viewer: Viewer, search: Search, now: Moment) -> paging.Page<RequestView> {
+  claim every item in result.items { viewer.may_know_of_request(state, item.id) }
+
   page = state.requests.all().reversed().page(search.from, search.limit, (id, asked) => {
     is_wanted = viewer.sees_request(asked)
       and findings.matches(search.owner, asked.terms.owner)
@@ -137,6 +143,8 @@ fn show(caller: SignedIn<Text>, request: Request, id: Str) -> RequestView {
 }
 
 pub fn show_to(state: State, viewer: Viewer, id: Str, now: Moment) -> RequestView {
+  claim succeeds == viewer.may_know_of_request(state, id)
+
   view(state, viewer, id, access.request(state, viewer, id), now)
 }
 
@@ -180,8 +188,24 @@ fn findings_for(
   id: Str,
   wanted: paging.Wanted,
 ) -> paging.Page<HeldView> {
+  claim succeeds == viewer.may_know_of_request(state, id)
+  claim if succeeds {
+    every item in result.items {
+      key: HeldKey = (id, item.machine, item.package, item.vulnerability)
+      viewer.may_know_of(state, item.machine)
+        and state.held.row(key) is some(held)
+        and item == held_view(key, held)
+    }
+  }
+
   _ = access.request(state, viewer, id)
-  paging.of(state.held.all().under(id).page(wanted.from, wanted.limit, (key, held) => {
-    if viewer.sees_machine_named(state, key.1) { some(held_view(key, held)) } else { none }
-  }))
+  page = state.held.all().under(id).page(wanted.from, wanted.limit, (key, held) => {
+    if viewer.sees_machine_named(state, key.1) { some((key, held)) } else { none }
+  })
+
+  prove every (key, held) in page.items {
+    key.0 == id and viewer.may_know_of(state, key.1) and state.held.row(key) == held
+  }
+
+  paging.Page { items: page.items.map(((key, held)) => held_view(key, held)), next: page.next }
 }
