@@ -1,7 +1,7 @@
 # Notes
 
 ## Open questions about the spec
-None.
+- **Should a flaw that's listed as `unknown` reopen its closed finding?** Such a problem is to be skipped, but rules 1 and 2 go by what a scan sees. So it's skipped, except that it keeps an open finding from closing and a returning flaw from losing its age. A closed finding stays closed until a scan rates it again, so it's on no overdue list meanwhile. Had the clean scan arrived after the newer `unknown` one, the finding would have stayed open.
 
 ## Rules that must always hold
 1. A finding closes only when a later scan covers the same machine and package, and no longer sees it.
@@ -16,6 +16,8 @@ None.
 10. A request excuses only findings that it held when it was made, and never at a worse severity or exposure than they had then.
 11. A request changes no finding until an approver approves it, and is approved at most once.
 12. Revoking a request never removes an exception that came from elsewhere.
+13. A flaw that no scan has rated never becomes a finding.
+14. A report that an earlier release accepted keeps its id, and is still a repeat if it's sent again.
 
 ## Other rules
 - **A scan covers** each package that it lists, whoever sent it, so of two scanners that disagree about a package that both list, the newer scan wins. With `all_packages` it also covers the findings that its scanner has reported, in any report received so far, even a late one or one from before a closing.
@@ -26,9 +28,11 @@ None.
 - **A late report** never overrules a newer scan that covers its finding. If only it saw a flaw, the finding opens and closes at once, as of the newest such scan. If it's a scanner's first report of a finding, that scanner's newer `all_packages` scan now covers the finding, and may close it. It makes a finding older if it joins a run of sightings, each within the return period of the next, that leads up to the finding's age. It never makes an open finding younger.
 - **Ages** need be exact only when each machine's reports arrive in order. README.md gives the limits for late reports.
 - **A wrong clock** gets the whole report refused: `scanned_at` can't be over 5 minutes ahead, or before 2000. So does any bad or unknown field.
-- **The same report** means the same time, places and problems, whatever their order or sender. A repeat gets the first receipt, for good, and doesn't count as its sender's scan or sighting.
+- **The same report** means the same time, places and problems, whatever their order, spelling or sender. A skipped flaw is part of that, but its fix and installed version aren't. A repeat gets the first receipt, for good, and doesn't count as its sender's scan or sighting.
 - **Names.** Machines' and flaws' names ignore case, and packages' don't. A package's version isn't part of a finding's place, so an update that leaves the flaw leaves its age.
 - **A package that's listed twice** has all the flaws of both entries. A flaw that's in both has the worse severity, and the later fix. It has no fix if a copy without one is already at that version or past it. The same goes for two scans at one instant.
+- **A skipped flaw is still seen** (rule 1). Neither that scan nor one that's no later closes its finding, even a finding that a late report opens afterwards. The finding keeps its severity, fix, `last_seen` and scanners, which only rated problems set. The flaw counts as `skipped` whether or not it has a finding.
+- **A flaw that returns as `unknown`** within the period keeps its age (rule 2) when a scan next rates it, unless it has been gone for over the period in between. If it returns later, its new age starts with the scan that rates it. A late report's `unknown` never changes the age of an open finding.
 - **A return after the period** starts a new age, under the same id and history.
 - **An unknown machine** is added with no owner, as `internet`. Only admins and approvers see it until it's described.
 - **Nothing is deleted,** apart from keys and exceptions. README.md says how to retire a machine or a scanner.
