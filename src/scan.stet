@@ -4,7 +4,7 @@ import json { Json }
 import sha256
 import ./finding { Sighting }
 import ./names { MachineName, PackageName, Vulnerability }
-import ./risk { Severity }
+import ./spellings { Rating, SentFix, fix_of }
 import ./versions { Version }
 
 // The lists have no defaults. A package with no problems closes findings, so a scanner has to say
@@ -12,7 +12,7 @@ import ./versions { Version }
 pub data SentReport { scanned_at: Moment, machines: List<SentMachine> }
 pub data SentMachine { name: MachineName, all_packages: Bool = false, packages: List<SentPackage> }
 pub data SentPackage { name: PackageName, version: Version, problems: List<SentProblem> }
-pub data SentProblem { id: Vulnerability, severity: Severity, fixed_in: Version? }
+pub data SentProblem { id: Vulnerability, severity: Rating, fixed_in: SentFix? }
 pub SentReport is Json
 
 // A flaw in one package, on whichever machine is being described.
@@ -25,9 +25,9 @@ spec fn is_said(entries: [SentMachine], flaw: Flaw, seen: Sighting) -> Bool {
       package.name == flaw.0 and any problem in package.problems {
         problem.id == flaw.1
           and seen == Sighting {
-            severity: problem.severity,
+            severity: problem.severity.severity,
             installed: package.version,
-            fixed_in: problem.fixed_in,
+            fixed_in: fix_of(problem.fixed_in),
           }
       }
     }
@@ -132,9 +132,9 @@ fn problems_in(entries: [SentMachine]) -> List<Problem> {
       package: package.name,
       vulnerability: problem.id,
       sighting: Sighting {
-        severity: problem.severity,
+        severity: problem.severity.severity,
         installed: package.version,
-        fixed_in: problem.fixed_in,
+        fixed_in: fix_of(problem.fixed_in),
       },
     }))
   )

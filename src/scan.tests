@@ -1,4 +1,5 @@
 import random
+import ./risk { Severity }
 
 fn read(text: Str) -> Scan { Scan.of(json.decode_strict<SentReport>(text)) }
 
@@ -78,17 +79,21 @@ data Line {
 }
 
 // "v1.0" and "1.0" are two spellings of one version, so only their text can settle a tie.
-const spellings: List<Version> = ["1.0", "v1.0", "1.10"]
+const few_versions: List<Version> = ["1.0", "v1.0", "1.10"]
 
 fn scan_of(lines: [Line]) -> Scan {
   machines = lines.map(line => {
     var problems = List<SentProblem>()
     if line.flaw is some((id, severity, fix)) {
-      fixed_in = fix.map(at => spellings[at])
-      problems.push(SentProblem { id: Vulnerability("CVE-{id}"), severity, fixed_in })
+      fixed_in = fix.map(at => SentFix(few_versions[at]))
+      problems.push(SentProblem {
+        id: Vulnerability("CVE-{id}"),
+        severity: Rating { severity },
+        fixed_in,
+      })
     }
 
-    package = SentPackage { name: "p{line.package}", version: spellings[line.version], problems }
+    package = SentPackage { name: "p{line.package}", version: few_versions[line.version], problems }
     SentMachine {
       name: MachineName("m{line.machine}"),
       all_packages: line.all_packages,

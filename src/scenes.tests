@@ -32,6 +32,14 @@ pub fn now() -> Moment { Moment.from_ms(checkpoint().at) }
 
 pub fn days_ago(days: Int) -> Moment { now() - 24h * days }
 
+// Runs a scene with a scanner, Ann, who owns web-1 and web-2, and the time at which it starts.
+pub fn with_anns_machines(scene: fn(TestClient, TestClient, Moment)) {
+  with_server(() => {
+    for machine in ["web-1", "web-2"] { _ = describe(machine, "ann", "internet") }
+    scene(signed_in("nightly", "scanner"), signed_in("ann", "owner"), now())
+  })
+}
+
 // Builds a report from lines of the form "MACHINE PACKAGE [FLAW SEVERITY [FIXED_IN]]". A package of
 // "*" says that the scan covered all of that machine's packages.
 pub fn report(at: Moment, lines: [Str]) -> Text {

@@ -1,0 +1,30 @@
+// Severities and fixes as scanners write them. Only a report may use these spellings.
+import ./names
+import ./risk { Severity }
+import ./versions { Version }
+
+pub data Rating { severity: Severity }
+
+pub Rating is Shown {
+  fn text(self) -> Text { @severity.name }
+}
+
+pub Rating is FromText {
+  misfit = "must be critical, high, medium, low or negligible"
+  fn read(text: Str) -> Rating? {
+    match text.lower_ascii() {
+      "negligible" => Rating { severity: :low }
+      name => Rating { severity: try Severity.from_name(name) }
+    }
+  }
+}
+
+pub type SentFix = Text
+  where it.is_empty() or names.is_label(it),
+    "must be one line of at most 255 bytes, with no space at either end"
+
+// An empty fix is the same as one that's left out.
+pub fn fix_of(sent: SentFix?) -> Version? {
+  fix = try sent
+  if fix.is_empty() { none } else { Version(fix) }
+}
