@@ -2,7 +2,7 @@
 import ./coverage { Coverage }
 import ./finding { Finding, Sighting }
 import ./history { Event, Source }
-import ./matching { after_check, sees }
+import ./matching { after_check, sees, unrated_after }
 import ./names { MachineName }
 import ./risk { Policy }
 import ./scan { MachineScan, Scan }
@@ -27,8 +27,14 @@ pub fn receive(edit state: State, id: Str, scan: Scan, by: Str, now: Moment) -> 
   claim if result and (old state).is_settled() {
     state.scanners.row(by) is some(scanner) and every key: FindingKey {
       (was, found) = ((old state).findings.row(key), state.findings.row(key))
-      matching.closes_only_by_later_scan(was, found, scan, scanner, key)
-        and matching.survives_stranger(was, found, scan, scanner, key)
+      matching.closes_only_by_later_scan(
+        was,
+        found,
+        (old state).unrated_at(key),
+        scan,
+        scanner,
+        key,
+      ) and matching.survives_stranger(was, found, scan, scanner, key)
     }
   }
 
@@ -50,8 +56,14 @@ pub fn receive(edit state: State, id: Str, scan: Scan, by: Str, now: Moment) -> 
   prove every key: FindingKey {
     if (old state).is_settled() {
       (was, found) = ((old state).findings.row(key), state.findings.row(key))
-      matching.closes_only_by_later_scan(was, found, scan, sender.number, key)
-        and matching.survives_stranger(was, found, scan, sender.number, key)
+      matching.closes_only_by_later_scan(
+        was,
+        found,
+        (old state).unrated_at(key),
+        scan,
+        sender.number,
+        key,
+      ) and matching.survives_stranger(was, found, scan, sender.number, key)
     }
   } by {
     matching.applied_report_closes_rightly(old state, state, scan, sender, key)
@@ -85,9 +97,11 @@ fn apply(
   reporters = reporters_for(state, covered, at, sender)
   covered.add(at, sender.number, scanned)
   record_sightings(edit state, at, reporters, scanned, source, edit tally)
+  record_skipped(edit state, at, scanned)
   close_unseen(edit state, scanned.name, covered, source, edit tally)
   state.coverage.put(scanned.name, covered)
   tally.machines += 1
+  tally.skipped += scanned.skipped.size
 }
 
 // A late sighting may be older than a scan of all packages whose scanner wasn't recorded. If the
@@ -178,6 +192,17 @@ fn record_sightings(
   }
 }
 
+fn record_skipped(edit state: State, at: Moment, scanned: MachineScan) {
+  claim every key: FindingKey {
+    state.unrated_at(key) == unrated_after((old state).unrated_at(key), at, scanned, key)
+  }
+
+  for (package, vulnerability) in scanned.skipped {
+    key: FindingKey = (scanned.name, package, vulnerability)
+    state.unrated.put(key, max(state.unrated.get(key) else at, at))
+  }
+}
+
 // This goes by the machine's newest scans, and not just this one. So what a late report opened is
 // closed again if a newer scan covers it and didn't see it.
 fn close_unseen(
@@ -191,7 +216,11 @@ fn close_unseen(
   claim every key: FindingKey {
     before = (old state).findings.row(key)
     state.findings.row(key)
-      == if key.0 == machine { after_check(before, covered, key.1) } else { before }
+      == if key.0 == machine {
+        after_check(before, covered, key.1, state.unrated_at(key))
+      } else {
+        before
+      }
   }
 
   open_keys = state.findings.all_with_key(it => it.open_on, machine).keys()
@@ -199,7 +228,11 @@ fn close_unseen(
     invariant every other: FindingKey {
       before = (old state).findings.row(other)
       state.findings.row(other)
-        == if open_keys[..done].has(other) { after_check(before, covered, other.1) } else { before }
+        == if open_keys[..done].has(other) {
+          after_check(before, covered, other.1, state.unrated_at(other))
+        } else {
+          before
+        }
     }
 
     (_, package, _) = key
@@ -208,6 +241,7 @@ fn close_unseen(
       else panic("a scan covers every place where it sees a flaw")
     checked = known.checked(at)
     if checked.is_open() { continue }
+    if state.unrated_at(key) is some(seen) and at <= seen { continue }
     tally.closed += 1
     history.add(edit state.events, finding_id(key), Event { at, source, change: :closed })
     state.findings.put(key, checked)

@@ -6,7 +6,6 @@ import ./access { Role }
 import ./names { Vulnerability }
 import ./risk { Severity }
 import ./scan { SentMachine, SentPackage, SentProblem, SentReport }
-import ./spellings { Rating }
 
 type Two = Int where 0 <= it < 2
 type Three = Int where 0 <= it < 3
@@ -31,7 +30,7 @@ fn scan_of(drawn: Drawn) -> Scan {
   machines = drawn.all_lines().map(line => {
     problems = line.flaws.map(((flaw, severity)) => SentProblem {
       id: Vulnerability("CVE-{flaw}"),
-      severity: Rating { severity },
+      severity: :rated(severity),
       fixed_in: none,
     })
 

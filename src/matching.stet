@@ -8,10 +8,30 @@ import ./scan { MachineScan, Scan }
 import ./scanners { Scanner, Sender }
 import ./state { FindingKey, State }
 
+// It lists the flaw with a rating.
 pub spec fn sees(scanned: MachineScan, key: FindingKey) -> Bool {
   key.0 == scanned.name and any problem in scanned.problems {
     problem.package == key.1 and problem.vulnerability == key.2
   }
+}
+
+pub spec fn skips(scanned: MachineScan, key: FindingKey) -> Bool {
+  key.0 == scanned.name and scanned.skipped.has((key.1, key.2))
+}
+
+// The newest scan that skipped each flaw is on record.
+pub spec fn unrated_after(
+  was: Moment?,
+  at: Moment,
+  scanned: MachineScan,
+  key: FindingKey,
+) -> Moment? {
+  if skips(scanned, key) { max(was else at, at) } else { was }
+}
+
+// A scan can't close a finding unless it's later than any that saw the flaw unrated.
+spec fn if_after(checked: Moment?, unrated_at: Moment?) -> Moment? {
+  if checked is some(at) and unrated_at is some(seen) and at <= seen { none } else { checked }
 }
 
 // Each of the machines' scans has been applied as of `at`, and no other machine has been touched.
@@ -32,6 +52,7 @@ pub spec fn is_applied(
 
 pub spec fn is_untouched(before: State, after: State, key: FindingKey) -> Bool {
   after.findings.row(key) == before.findings.row(key)
+    and after.unrated_at(key) == before.unrated_at(key)
     and identical(after.coverage.row(key.0), before.coverage.row(key.0))
 }
 
@@ -45,8 +66,10 @@ pub spec fn is_applied_to(
 ) -> Bool {
   (was, now) = (before.findings.row(key), after.findings.row(key))
   (earlier, covered) = (before.coverage_of(key.0), after.coverage_of(key.0))
+  unrated_at = after.unrated_at(key)
   covered.follows(earlier, at, sender.number, scanned)
-    and (sees(scanned, key) or now == after_check(was, covered, key.1))
+    and unrated_at == unrated_after(before.unrated_at(key), at, scanned, key)
+    and (sees(scanned, key) or now == after_check(was, covered, key.1, unrated_at))
     and every problem in scanned.problems {
       if problem.package == key.1 and problem.vulnerability == key.2 {
         now is some(found)
@@ -58,16 +81,24 @@ pub spec fn is_applied_to(
             risk.day * before.policy.return_days,
           )
           and has_reporters(was, found, scanner => counts_as(before, earlier, at, sender, scanner))
-          and found.closed_at
-            == closing_after_sighting(was, at, covered.checked_at(key.1, found.reporters))
+          and found.closed_at == closing_after_sighting(
+            was,
+            at,
+            if_after(covered.checked_at(key.1, found.reporters), unrated_at),
+          )
       }
     }
 }
 
 // An open finding closes as of the newest scan that covers it, if that's after its last sighting.
-pub spec fn after_check(row: Finding?, covered: Coverage, package: PackageName) -> Finding? {
+pub spec fn after_check(
+  row: Finding?,
+  covered: Coverage,
+  package: PackageName,
+  unrated_at: Moment?,
+) -> Finding? {
   known = row else return row
-  at = covered.checked_at(package, known.reporters) else return row
+  at = if_after(covered.checked_at(package, known.reporters), unrated_at) else return row
   if known.closed_at is none and at > known.last_seen {
     Finding { ..known, closed_at: at }
   } else {
@@ -156,19 +187,24 @@ spec fn has_age(known: Finding, found: Finding, at: Moment, period: Period) -> B
   }
 }
 
-// Rule 1. An open finding that a scan doesn't see closes just when that scan is later and covers
-// it. One that it sees stays open, unless a new reporter brings a later scan to bear.
+// Rule 1. An open finding that a scan doesn't rate closes just when that scan covers it, doesn't
+// list it as unknown, and is later than every sighting, rated or not. One that it rates stays open,
+// unless a new reporter brings a later scan to bear.
 pub spec fn closes_only_by_later_scan(
   was: Finding?,
   now: Finding?,
+  unrated_at: Moment?,
   scan: Scan,
   scanner: Scanner,
   key: FindingKey,
 ) -> Bool {
   known = was else return true
   is_own = known.reporters.is_empty() or known.reporters.has(scanner)
-  is_gone = scan.at > known.last_seen and any scanned in scan.machines {
-    scanned.name == key.0 and (scanned.packages.has(key.1) or (scanned.all_packages and is_own))
+  is_later = scan.at > known.last_seen and (unrated_at is not some(seen) or scan.at > seen)
+  is_gone = is_later and any scanned in scan.machines {
+    scanned.name == key.0
+      and not skips(scanned, key)
+      and (scanned.packages.has(key.1) or (scanned.all_packages and is_own))
   }
 
   if known.closed_at is none {
@@ -211,7 +247,7 @@ pub proof fn applied_report_closes_rightly(
   require before.is_settled() and is_applied(before, after, scan.at, sender, scan.machines)
 
   spec (was, now) = (before.findings.row(key), after.findings.row(key))
-  claim closes_only_by_later_scan(was, now, scan, sender.number, key)
+  claim closes_only_by_later_scan(was, now, before.unrated_at(key), scan, sender.number, key)
   claim survives_stranger(was, now, scan, sender.number, key)
 
   known = was else return

@@ -24,11 +24,20 @@ spec fn is_said(entries: [SentMachine], flaw: Flaw, seen: Sighting) -> Bool {
     any package in entry.packages {
       package.name == flaw.0 and any problem in package.problems {
         problem.id == flaw.1
-          and seen == Sighting {
-            severity: problem.severity.severity,
-            installed: package.version,
-            fixed_in: fix_of(problem.fixed_in),
-          }
+          and problem.severity is :rated(severity)
+          and seen
+            == Sighting { severity, installed: package.version, fixed_in: fix_of(problem.fixed_in) }
+      }
+    }
+  }
+}
+
+spec fn is_said_unknown(entries: [SentMachine], flaw: Flaw) -> Bool {
+  opaque
+  any entry in entries {
+    any package in entry.packages {
+      package.name == flaw.0 and any problem in package.problems {
+        problem.id == flaw.1 and problem.severity is :unknown
       }
     }
   }
@@ -40,13 +49,21 @@ pub spec fn SentMachine.lists(self, name: PackageName) -> Bool {
 
 pub data Problem { package: PackageName, vulnerability: Vulnerability, sighting: Sighting }
 
+spec fn rates(problems: [Problem], flaw: Flaw) -> Bool {
+  any problem in problems { (problem.package, problem.vulnerability) == flaw }
+}
+
 // With `all_packages`, it lists every package that its scanner can see on the machine.
 pub data MachineScan {
   name: MachineName,
   all_packages: Bool,
   packages: List<PackageName>,
   problems: List<Problem>,
+  skipped: List<Flaw> = [],  // The flaws that it lists only as `unknown`.
 }
+
+// An empty `skipped` is left out, so that reports from before it was added keep their ids.
+MachineScan is Json { omits_defaults = true }
 
 pub spec fn MachineScan.has_no_repeats(self) -> Bool {
   every i, a in @problems {
@@ -78,6 +95,9 @@ pub spec fn MachineScan.is_merged_from(self, entries: [SentMachine]) -> Bool {
       @packages.has(name) == any entry in entries { entry.lists(name) }
     })
     and (every problem in @problems { problem.is_merged_from(entries) })
+    and (every flaw: Flaw {
+      @skipped.has(flaw) == (is_said_unknown(entries, flaw) and not rates(@problems, flaw))
+    })
     and every flaw: Flaw {
       every seen: Sighting {
         if is_said(entries, flaw, seen) {
@@ -118,7 +138,7 @@ pub fn Scan.of(report: SentReport) -> Scan {
   Scan { at: report.scanned_at, machines }
 }
 
-// Every problem that the entries list, repeats included.
+// Every rated problem that the entries list, repeats included.
 fn problems_in(entries: [SentMachine]) -> List<Problem> {
   claim every flaw: Flaw {
     every seen: Sighting {
@@ -128,14 +148,17 @@ fn problems_in(entries: [SentMachine]) -> List<Problem> {
   }
 
   entries.flat_map(
-    entry => entry.packages.flat_map(package => package.problems.map(problem => Problem {
-      package: package.name,
-      vulnerability: problem.id,
-      sighting: Sighting {
-        severity: problem.severity.severity,
-        installed: package.version,
-        fixed_in: fix_of(problem.fixed_in),
-      },
+    entry => entry.packages.flat_map(package => package.problems.filter_map(problem => {
+      :rated(severity) = problem.severity else return none
+      Problem {
+        package: package.name,
+        vulnerability: problem.id,
+        sighting: Sighting {
+          severity,
+          installed: package.version,
+          fixed_in: fix_of(problem.fixed_in),
+        },
+      }
     }))
   )
 }
@@ -156,6 +179,24 @@ fn merged_problem(
   Problem { package: flaw.0, vulnerability: flaw.1, sighting }
 }
 
+fn skipped_in(entries: [SentMachine], rated: [Problem]) -> List<Flaw> {
+  claim every flaw: Flaw {
+    result.has(flaw) == (is_said_unknown(entries, flaw) and not rates(rated, flaw))
+  }
+
+  var flaws = Set.of(entries.flat_map(entry => entry.packages.flat_map(package => {
+    package.problems
+      .filter(problem => problem.severity is :unknown)
+      .map(problem => (package.name, problem.id))
+  })))
+
+  for problem in rated {
+    _ = flaws.swap_remove((problem.package, problem.vulnerability))
+  }
+
+  flaws.keys().sorted()
+}
+
 fn merged(name: MachineName, entries: [SentMachine]) -> MachineScan {
   claim result.name == name and result.has_no_repeats() and result.is_merged_from(entries)
 
@@ -171,6 +212,7 @@ fn merged(name: MachineName, entries: [SentMachine]) -> MachineScan {
     name,
     all_packages: entries.any(entry => entry.all_packages),
     packages: packages.keys().sorted(),
+    skipped: skipped_in(entries, problems),
     problems,
   }
 }

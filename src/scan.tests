@@ -1,5 +1,4 @@
 import random
-import ./risk { Severity }
 
 fn read(text: Str) -> Scan { Scan.of(json.decode_strict<SentReport>(text)) }
 
@@ -37,6 +36,8 @@ test "a report that says anything else has another id" {
     ("3.1", "3.2"),
     ("CVE-2", "CVE-3"),
     ("low", "high"),
+    ("low", "unknown"),
+    (`"problems": []`, `"problems": [{"id": "CVE-8", "severity": "unknown"}]`),
   )
 
   expect read(plain.replace(old_text, new_text)).id() != read(plain).id()
@@ -51,6 +52,7 @@ test "a package has to say what problems it has" {
 // received will be applied again, so mend the code and leave the ids alone.
 test "a known report has the id that earlier releases gave it" {
   expect read(plain).id() == "2adafd1b7bdd41a7ab1acfc9ccdcefe617651ea8e8435c60001c0e268f51bbb0"
+  expect read(plain.replace("high", "HIGH").replace("low", "LOW")).id() == read(plain).id()
 
   // This one has a fraction of a second, every severity, and text that JSON may escape.
   unusual = `
@@ -74,7 +76,7 @@ data Line {
   machine: Few,
   package: Few,
   version: Few,
-  flaw: (Few, Severity, Few?)?,
+  flaw: (Few, Rating, Few?)?,
   all_packages: Bool,
 }
 
@@ -86,11 +88,7 @@ fn scan_of(lines: [Line]) -> Scan {
     var problems = List<SentProblem>()
     if line.flaw is some((id, severity, fix)) {
       fixed_in = fix.map(at => SentFix(few_versions[at]))
-      problems.push(SentProblem {
-        id: Vulnerability("CVE-{id}"),
-        severity: Rating { severity },
-        fixed_in,
-      })
+      problems.push(SentProblem { id: Vulnerability("CVE-{id}"), severity, fixed_in })
     }
 
     package = SentPackage { name: "p{line.package}", version: few_versions[line.version], problems }

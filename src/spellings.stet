@@ -3,18 +3,21 @@ import ./names
 import ./risk { Severity }
 import ./versions { Version }
 
-pub data Rating { severity: Severity }
+pub type Rating = rated(Severity) | unknown
 
 pub Rating is Shown {
-  fn text(self) -> Text { @severity.name }
+  fn text(self) -> Text {
+    if self is :rated(severity) { severity.name } else { "unknown" }
+  }
 }
 
 pub Rating is FromText {
-  misfit = "must be critical, high, medium, low or negligible"
+  misfit = "must be critical, high, medium, low, negligible or unknown"
   fn read(text: Str) -> Rating? {
     match text.lower_ascii() {
-      "negligible" => Rating { severity: :low }
-      name => Rating { severity: try Severity.from_name(name) }
+      "unknown" => :unknown
+      "negligible" => :rated(:low)
+      name => :rated(try Severity.from_name(name))
     }
   }
 }

@@ -4,8 +4,8 @@ import ./scenes { admin, report, signed_in, submit, with_anns_machines }
 
 test "a severity may be in any ASCII case, and negligible means low" {
   severity = each(Severity.all)
-  expect Rating.read(each(severity.name, severity.name.upper_ascii())) == Rating { severity }
-  expect Rating.read(each("negligible", "NeGLIGIBLE")) == Rating { severity: :low }
+  expect Rating.read(each(severity.name, severity.name.upper_ascii())) == :rated(severity)
+  expect Rating.read(each("negligible", "NeGLIGIBLE")) == :rated(:low)
   expect Rating.read(each("hıgh", "HİGH", "high ")) is none
 }
 
@@ -19,7 +19,7 @@ test "a report is read as its scanner spells it, and is the same report in plain
     ])
 
     first = scanner.post("/reports", spelled.replace("EMPTY", ""))
-    expect first.status() == 201
+    expect first.status() == 201 and first.int_at("counts.skipped") == 0
     expect first.int_at("counts.problems") == 3 and first.int_at("counts.opened") == 3
 
     (found, overdue) = (ann.get("/findings"), ann.get("/overdue"))
@@ -57,6 +57,9 @@ test "any other spelling gets the whole report refused" with scenarios {
       `"id":"CVE-2","severity":2`,
       `"id":"CVE-2"`,
       `"id":"CVE-2","severity":"low","fixed_in":" "`,
+      `"id":"CVE-2","severity":"unknown","fixed_in":" "`,
+      `"id":"CVE-2","severity":"unknown","score":0`,
+      `"id":"","severity":"unknown"`,
     ] {
       expect status_with(scanner, today, fields) == 400
     }

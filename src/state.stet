@@ -59,6 +59,7 @@ pub data Tally {
   opened: Int = 0,
   returned: Int = 0,
   closed: Int = 0,
+  skipped: Int = 0,
 }
 
 pub Tally is Json
@@ -85,6 +86,10 @@ pub type State {
   pub reports: store.Table<Text, Receipt, store.InMemory, ReceiptIndexes> = store.Table(),
   pub requests: store.Table<Text, ExceptionRequest> = store.Table(),  // Ids go up with time.
   pub held: store.Table<HeldKey, Held> = store.Table(),               // Each request's findings.
+
+  // The newest scan that saw each flaw without rating it. Most of these flaws have no finding, but
+  // a late report may yet open one, and that scan mustn't close it.
+  pub unrated: store.Table<FindingKey, Moment> = store.Table(),
 }
 
 pub State is store.Tables
@@ -94,6 +99,8 @@ pub const database = saved_state.Database<State>.new()
 pub fn State.machine_of(self, key: FindingKey) -> Machine {
   @machines.get(key.0) else panic("a report adds each machine that it names")
 }
+
+pub fn State.unrated_at(self, key: FindingKey) -> Moment? { @unrated.get(key) }
 
 fn State.status_of(self, request: Str, now: Moment) -> exception_request.Status? {
   @requests.read(request, asked => asked.status(now))
@@ -118,13 +125,13 @@ pub spec fn State.coverage_of(self, machine: MachineName) -> Coverage {
   @coverage.row(machine) else Coverage {}
 }
 
-// No finding is open after a later scan that covers it.
+// No finding is open after a scan that covers it, and is later than any that saw it.
 pub spec fn State.is_settled(self) -> Bool {
   every key: FindingKey {
     if @findings.row(key) is some(found)
         and found.closed_at is none
         and @coverage_of(key.0).checked_at(key.1, found.reporters) is some(checked) {
-      checked <= found.last_seen
+      checked <= found.last_seen or (@unrated_at(key) is some(seen) and checked <= seen)
     }
   }
 }
@@ -164,6 +171,7 @@ pub State is saved_state.Stored {
       reports,
       requests,
       held,
+      unrated,
     } = after
 
     is_admin = access.allows(tx.role, :administer)
@@ -183,6 +191,7 @@ pub State is saved_state.Stored {
       access.allows(tx.role, :submit_reports) and reports.size() > before.reports.size()
     by_report = findings.all_changes(before.findings, (_, _, _) => is_new_report)
       and coverage.all_changes(before.coverage, (_, _, _) => is_new_report)
+      and unrated.all_changes(before.unrated, (_, _, _) => is_new_report)
     tx.guard_rule("only a scanner's new report changes findings", by_report)
 
     numbered = numbers.all_changes(before.scanners, (_, was, _) => is_new_report and was is none)
@@ -201,6 +210,14 @@ pub State is saved_state.Stored {
 
     kept_closing = tx.keeps_rule("a finding ends only by a later scan of its place", closed_by_scan)
     proved require kept_closing
+
+    closed_unseen = findings.all_changes(before.findings, (key, was, now) => {
+      closed = now?.closed_at else return true
+      was?.closed_at == closed or after.unrated_at(key) is not some(seen) or seen < closed
+    })
+
+    kept_open = tx.keeps_rule("a finding doesn't end while its flaw is seen unrated", closed_unseen)
+    proved require kept_open
 
     keeps_age = findings.all_changes(before.findings, (_, was, now) => {
       (some(known), some(found)) = (was, now) else return true

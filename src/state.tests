@@ -64,11 +64,14 @@ test "only an admin changes the policy, keys and machines" {
   expect allowed(with_finding(), state => state.machines.put(web, isolated)) == [:admin]
 }
 
+fn see_unrated(edit state: State, day: Int) { state.unrated.put(flaw, on_day(day)) }
+
 test "only a scanner's new report changes findings" {
   seen_again = Finding { ..Finding(on_day(0), high), last_seen: on_day(1) }
   expect allowed_in_report(with_finding(), state => state.findings.put(flaw, seen_again))
   expect allowed(with_finding(), state => state.findings.put(flaw, seen_again)).is_empty()
   expect allowed(with_finding(), state => state.coverage.put(web, Coverage {})).is_empty()
+  expect allowed(with_finding(), state => see_unrated(edit state, 1)).is_empty()
 }
 
 test "a scanner is numbered by a new report, for good" {
@@ -93,6 +96,16 @@ test "a finding ends only by a later scan of its place" {
   expect not allowed_in_report(with_finding(), state => close_after_scan_of(edit state, "ssl", 0))
   expect not allowed_in_report(with_finding(), state => close_after_scan_of(edit state, "zip", 5))
   expect not allowed_in_report(with_finding(), state => state.findings.remove(flaw))
+}
+
+test "a finding doesn't end while its flaw is seen unrated" {
+  day = each(4, 5, 6)
+  is_allowed = allowed_in_report(with_finding(), state => {
+    see_unrated(edit state, day)
+    close_after_scan_of(edit state, "ssl", 5)
+  })
+
+  expect is_allowed == (day == 4)
 }
 
 test "a scan of all packages ends only its own scanner's findings, and old ones" {

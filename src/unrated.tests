@@ -1,0 +1,99 @@
+// Scenes with problems whose severity is `unknown`.
+import tasks
+import server/scenarios { kill, start }
+import ./request_scenes { column, findings_and_histories, overdue_for }
+import ./scenes { admin, report, submit, with_anns_machines }
+
+const rated = "web-1 openssl CVE-1 high 3.0.13"
+const unknown = "web-1 openssl CVE-1 unknown 3.0.14"
+const clean = "web-1 openssl"
+
+fn shown(field: Str) -> Text { admin().get(scenes.first_finding("")).text_at(field) }
+
+test "a skipped flaw counts once for each machine and package, and is no finding" with scenarios {
+  with_anns_machines((scanner, ann, today) => {
+    lines = [
+      "web-1 openssl CVE-1 high",
+      "web-1 openssl CVE-8 UNKNOWN",
+      "web-1 openssl cve-8 unknown",
+      "web-2 openssl CVE-1 high",
+      "web-2 openssl CVE-8 UNKNOWN",
+    ]
+
+    first = submit(scanner, today - 24h * 40, lines)
+    expect first.json_at("counts")
+      == `{"machines":2,"problems":2,"opened":2,"returned":0,"closed":0,"skipped":2}`
+    expect column(ann.get("/findings"), "vulnerability") == ["CVE-1", "CVE-1"]
+    expect overdue_for(ann) == 2
+
+    kill()
+    start([])
+    expect admin().get("/reports").json_at("items") == "[{first.body}]"
+    again = scanner.post("/reports", report(today - 24h * 40, lines))
+    expect again.status() == 200 and again.body == first.body
+
+    elsewhere = ["web-1 curl CVE-8 unknown", "web-1 zip CVE-8 unknown", "web-1 tar CVE-8 low"]
+    expect submit(scanner, today, elsewhere).int_at("counts.skipped") == 2
+  })
+}
+
+test "a new flaw's age starts with the first scan that rates it" with scenarios {
+  with_anns_machines((scanner, _, today) => {
+    expect submit(scanner, today - 24h * 40, [unknown]).json_at("counts")
+      == `{"machines":1,"problems":0,"opened":0,"returned":0,"closed":0,"skipped":1}`
+    expect submit(scanner, today - 24h * 5, [rated]).json_at("counts")
+      == `{"machines":1,"problems":1,"opened":1,"returned":0,"closed":0,"skipped":0}`
+    expect shown("first_seen") == "{today - 24h * 5}" and shown("status") == "open"
+    expect shown("deadline") == "{today + 24h * 9}"
+  })
+}
+
+test "of a flaw that's listed both ways, only the rated entry counts" with scenarios {
+  with_anns_machines((scanner, _, today) => {
+    receipt = submit(scanner, today - 24h * 40, ["web-1 openssl CVE-1 medium 3.0.13", unknown])
+    expect receipt.json_at("counts")
+      == `{"machines":1,"problems":1,"opened":1,"returned":0,"closed":0,"skipped":0}`
+    expect shown("severity") == "medium" and shown("fixed_in") == "3.0.13"
+  })
+}
+
+test "a package whose problems are all skipped is still covered" with scenarios {
+  with_anns_machines((scanner, ann, today) => {
+    _ = submit(scanner, today - 24h * 40, [rated])
+    expect submit(scanner, today - 24h, ["web-1 openssl CVE-9 unknown"]).json_at("counts")
+      == `{"machines":1,"problems":0,"opened":0,"returned":0,"closed":1,"skipped":1}`
+    expect overdue_for(ann) == 0
+  })
+}
+
+test "a finding stays as it was while the newest scan of its place lists it as unknown"
+    with scenarios {
+  with_anns_machines((scanner, ann, today) => {
+    _ = submit(scanner, today - 24h * 40, [rated])
+    before = findings_and_histories()
+    expect submit(scanner, today - 24h * 5, [unknown, "web-1 *"]).json_at("counts")
+      == `{"machines":1,"problems":0,"opened":0,"returned":0,"closed":0,"skipped":1}`
+
+    kill()
+    start([])
+    _ = submit(scanner, today - 24h * 4, ["web-1 curl"])
+    _ = submit(scanner, today - 24h * 5, [clean])
+    _ = submit(scanner, today - 24h * 6, [clean])
+    expect findings_and_histories() == before and overdue_for(ann) == 1
+
+    _ = submit(scanner, today, [clean])
+    expect shown("closed_at") == "{today}"
+  })
+}
+
+test "a newer unknown keeps a finding open at its newest rating, however the reports race"
+    with scenarios {
+  with_anns_machines((scanner, ann, today) => {
+    nights = ["web-1 openssl CVE-1 low", rated, unknown]
+    _ = simulate(only: [], () => tasks.map_index(3, i => {
+      submit(scanner, today - 24h * (40 - i), [nights[i]])
+    }))
+
+    expect shown("severity") == "high" and overdue_for(ann) == 1
+  })
+}
