@@ -190,6 +190,10 @@ pub fn Finding.reported_by(take self, senders: [Scanner]) -> Finding {
 
 pub fn Finding.is_open(self) -> Bool { @closed_at is none }
 
+pub fn Finding.reopened(self) -> Finding {
+  Finding { ..self, closed_at: none, returns: @returns + 1 }
+}
+
 pub fn Finding.risk(self, exposure: Exposure) -> Risk {
   Risk { severity: @latest.severity, exposure }
 }
@@ -257,14 +261,7 @@ pub fn Finding.seen(self, at: Moment, sighting: Sighting, return_period: Period)
   }
 
   if @closed_at is some(closed) and at >= closed {
-    back = Finding {
-      ..self,
-      latest: sighting,
-      last_seen: at,
-      closed_at: none,
-      returns: @returns + 1,
-    }
-
+    back = Finding { ..@reopened(), latest: sighting, last_seen: at }
     if at - closed <= return_period { return back }
     return Finding {
       ..back,

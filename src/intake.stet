@@ -8,6 +8,7 @@ import ./risk { Policy }
 import ./scan { MachineScan, Scan }
 import ./scanners { Scanner, Sender }
 import ./state { FindingKey, Receipt, State, Tally, finding_id, unknown_machine }
+import ./unrated { Unrated }
 
 // Applies a scan and returns true, unless it has been applied before. `id` is `scan.id()`.
 pub fn receive(edit state: State, id: Str, scan: Scan, by: Str, now: Moment) -> Bool {
@@ -98,6 +99,7 @@ fn apply(
   covered.add(at, sender.number, scanned)
   record_sightings(edit state, at, reporters, scanned, source, edit tally)
   record_skipped(edit state, at, scanned)
+  end_unrated(edit state, scanned.name, covered)
   close_unseen(edit state, scanned.name, covered, source, edit tally)
   state.coverage.put(scanned.name, covered)
   tally.machines += 1
@@ -124,6 +126,7 @@ fn reporters_for(state: State, covered: Coverage, at: Moment, sender: Sender) ->
 spec fn is_recorded(
   was: Finding?,
   now: Finding?,
+  run: Unrated?,
   at: Moment,
   reporters: [Scanner],
   seen: Sighting,
@@ -131,22 +134,26 @@ spec fn is_recorded(
 ) -> Bool {
   opaque
   now is some(found)
-    and matching.follows_sighting(was, found, at, seen, risk.day * policy.return_days)
+    and matching.follows_sighting(was, found, run, at, seen, risk.day * policy.return_days)
     and matching.has_reporters(was, found, scanner => reporters.has(scanner))
     and found.closed_at == matching.closing_after_sighting(was, at, none)
 }
 
 fn sighted(
   before: Finding?,
+  run: Unrated?,
   at: Moment,
   reporters: [Scanner],
   seen: Sighting,
   policy: Policy,
 ) -> Finding {
-  claim result.last_seen >= at and is_recorded(before, result, at, reporters, seen, policy)
+  claim result.last_seen >= at and is_recorded(before, result, run, at, reporters, seen, policy)
 
+  period = policy.return_period()
   found = match before {
-    some(known) => known.seen(at, seen, policy.return_period())
+    some(known) if run is some(since) and since.carries_age(known, at, period) =>
+      known.reopened().seen(at, seen, period)
+    some(known) => known.seen(at, seen, period)
     none => Finding(at, seen)
   }
 
@@ -174,13 +181,13 @@ fn record_sightings(
   claim every problem in scanned.problems {
     key: FindingKey = (scanned.name, problem.package, problem.vulnerability)
     (was, now) = ((old state).findings.row(key), state.findings.row(key))
-    is_recorded(was, now, at, reporters, problem.sighting, state.policy)
+    is_recorded(was, now, state.unrated.row(key), at, reporters, problem.sighting, state.policy)
   }
 
   for problem in scanned.problems {
     key: FindingKey = (scanned.name, problem.package, problem.vulnerability)
     before = state.findings.get(key)
-    after = sighted(before, at, reporters, problem.sighting, state.policy)
+    after = sighted(before, state.unrated.get(key), at, reporters, problem.sighting, state.policy)
     for change in history.changes(before, after) {
       if change is :opened(_) { tally.opened += 1 }
       if change is :returned(_) { tally.returned += 1 }
@@ -199,7 +206,21 @@ fn record_skipped(edit state: State, at: Moment, scanned: MachineScan) {
 
   for (package, vulnerability) in scanned.skipped {
     key: FindingKey = (scanned.name, package, vulnerability)
-    state.unrated.put(key, max(state.unrated.get(key) else at, at))
+    run = state.unrated.get(key) else Unrated(at)
+    state.unrated.put(key, run.seen(at, state.policy.return_period()))
+  }
+}
+
+// A run of unrated sightings ends with a later scan that covers the flaw's finding.
+fn end_unrated(edit state: State, machine: MachineName, covered: Coverage) {
+  claim every key: FindingKey { state.unrated_at(key) == (old state).unrated_at(key) }
+
+  for key in state.unrated.all_with_key(it => it.listed_on, machine).keys() {
+    run = state.unrated.get(key) else panic("an index has only stored rows")
+    reporters = state.findings.get(key)?.reporters else []
+    if covered.checked_at(key.1, reporters) is some(at) and at > run.last_seen {
+      state.unrated.put(key, Unrated { ..run, ended_at: at })
+    }
   }
 }
 

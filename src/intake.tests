@@ -45,16 +45,18 @@ fn scan_of(drawn: Drawn) -> Scan {
   Scan.of(SentReport { scanned_at: on_day(drawn.day), machines })
 }
 
-// Receives each report, and expects the store's rules to allow it.
+// Receives a report, and expects the store's rules to allow it.
+fn receive_checked(edit state: State, sent: Scan, by: Str) {
+  before = copy state
+  _ = receive(edit state, sent.id(), sent, by, on_day(20))
+  var tx = saved_state.fake_tx("scanner", on_day(20), Role.scanner.number)
+  saved_state.run_rules(before, state, edit tx)
+  expect tx.broken_rule is none
+}
+
 fn receive_all(edit state: State, reports: [Drawn]) {
   state.policy.return_days = return_days
-  for drawn in reports {
-    (before, sent) = (copy state, scan_of(drawn))
-    _ = receive(edit state, sent.id(), sent, "s{drawn.by}", on_day(20))
-    var tx = saved_state.fake_tx("scanner", on_day(20), Role.scanner.number)
-    saved_state.run_rules(before, state, edit tx)
-    expect tx.broken_rule is none
-  }
+  for drawn in reports { receive_checked(edit state, scan_of(drawn), "s{drawn.by}") }
 }
 
 // A repeat is nobody's report, whoever sends it.
@@ -300,4 +302,95 @@ test "with one scanner, it makes no difference which reports came before the upg
   receive_all(edit fresh, first + second)
   expect upgraded.events.all().to_list() == fresh.events.all().to_list()
   expect upgraded.reports.all().to_list() == fresh.reports.all().to_list()
+}
+
+// What a scan of one package says of one flaw.
+type Listing = rated | unknown | absent
+
+fn finding_after(nights: [(Int, Listing)]) -> Finding? {
+  var state = State {}
+  state.policy.return_days = return_days
+  (name, package, id) = key_of(0, 0, 0)
+  for (day, listing) in nights {
+    problems: List<SentProblem> = match listing {
+      :rated => [SentProblem { id, severity: :rated(:high), fixed_in: none }]
+      :unknown => [SentProblem { id, severity: :unknown, fixed_in: none }]
+      :absent => []
+    }
+
+    machine = SentMachine {
+      name,
+      packages: [SentPackage { name: package, version: "1", problems }],
+    }
+
+    receive_checked(
+      edit state,
+      Scan.of(SentReport { scanned_at: on_day(day), machines: [machine] }),
+      "s",
+    )
+  }
+
+  state.findings.get((name, package, id))
+}
+
+type Gap = Int where 1 <= it <= 3
+
+fn expect_model_with_unknowns(steps: [(Gap, Listing)]) {
+  var nights = List<(Int, Listing)>(), day = 0, expected: Expected? = none
+  var gone_since: Int? = none, has_age = false
+  for (gap, listing) in steps {
+    day += gap
+    nights.push((day, listing))
+    if listing is :absent {
+      gone_since = gone_since else day
+      if edit expected is some(known) { known.closed_day = known.closed_day else day }
+      continue
+    }
+
+    if day - (gone_since else day) > return_days { has_age = false }
+    gone_since = none
+    if listing is :rated {
+      first_day = if has_age and expected is some(known) { known.first_day } else { day }
+      expected = Expected { severity: :high, first_day, last_day: day, closed_day: none }
+      has_age = true
+    }
+  }
+
+  found = finding_after(nights)
+  expect found?.first_seen == expected.map(known => on_day(known.first_day))
+  expect found?.last_seen == expected.map(known => on_day(known.last_day))
+  expect found?.closed_at == (expected?.closed_day).map(closed => on_day(closed))
+}
+
+test "scans in order give the model's finding, though some leave the flaw unrated" (
+  steps: List<(Gap, Listing)>,
+  last_gap: Gap,
+) {
+  expect_model_with_unknowns(steps)
+
+  // An age is only at stake between a closing and the next rating.
+  closed: List<(Gap, Listing)> = [(1, :rated), (1, :absent)]
+  between = steps.filter(((_, listing)) => listing is not :rated)
+  for count in 0..=min(between.size, 6) {
+    expect_model_with_unknowns(closed + between[..count] + [(last_gap, :rated)])
+  }
+}
+
+test "in any order, a rated flaw's finding is open unless a scan since has found it gone" (
+  drawn: List<(Day, Listing)>,
+) {
+  nights = drawn.map(((day, listing)) => (Int(day), listing))
+  found = finding_after(nights)
+  [rated, unknown, absent] = Listing.all.map(
+    listing => nights.filter(night => night.1 == listing).map(night => night.0).max() else -1
+  ) else panic("there are three listings")
+  expect (found is none) == (rated < 0)
+  known = found else return
+  if absent <= rated { expect known.is_open() }
+  if absent > max(rated, unknown) { expect not known.is_open() }
+  if known.closed_at is some(closed) {
+    expect nights.any(((day, listing)) => on_day(day) == closed and listing is :absent)
+  }
+
+  expect nights.any(((day, listing)) => on_day(day) == known.first_seen and listing is :rated)
 }

@@ -7,6 +7,7 @@ import ./risk { Period }
 import ./scan { MachineScan, Scan }
 import ./scanners { Scanner, Sender }
 import ./state { FindingKey, State }
+import ./unrated { Unrated }
 
 // It lists the flaw with a rating.
 pub spec fn sees(scanned: MachineScan, key: FindingKey) -> Bool {
@@ -52,7 +53,7 @@ pub spec fn is_applied(
 
 pub spec fn is_untouched(before: State, after: State, key: FindingKey) -> Bool {
   after.findings.row(key) == before.findings.row(key)
-    and after.unrated_at(key) == before.unrated_at(key)
+    and after.unrated.row(key) == before.unrated.row(key)
     and identical(after.coverage.row(key.0), before.coverage.row(key.0))
 }
 
@@ -76,6 +77,7 @@ pub spec fn is_applied_to(
           and follows_sighting(
             was,
             found,
+            before.unrated.row(key),
             at,
             problem.sighting,
             risk.day * before.policy.return_days,
@@ -115,6 +117,7 @@ pub spec fn closing_after_sighting(was: Finding?, at: Moment, newest: Moment?) -
 pub spec fn follows_sighting(
   was: Finding?,
   found: Finding,
+  run: Unrated?,
   at: Moment,
   seen: Sighting,
   period: Period,
@@ -129,7 +132,7 @@ pub spec fn follows_sighting(
     }
 
   has_newest_rating(known, found, at, seen)
-    and has_age(known, found, at, period)
+    and has_age(known, found, run, at, period)
     and found.remembers(known, at, period)
 }
 
@@ -175,10 +178,20 @@ spec fn has_newest_rating(known: Finding, found: Finding, at: Moment, seen: Sigh
     }
 }
 
+// Unrated sightings since the closing leave no absence of over the period, before them or after.
+spec fn fills_gap(unrated: Unrated?, closed: Moment, at: Moment, period: Period) -> Bool {
+  unrated is some(run)
+    and run.last_seen >= closed
+    and run.first_seen - closed <= period
+    and (run.ended_at is not some(ended) or at - ended <= period)
+}
+
 // A flaw that's back after the period starts a new age. Otherwise, only a sighting from within the
 // period before its age changes that.
-spec fn has_age(known: Finding, found: Finding, at: Moment, period: Period) -> Bool {
-  if known.closed_at is some(closed) and at - closed > period {
+spec fn has_age(known: Finding, found: Finding, run: Unrated?, at: Moment, period: Period) -> Bool {
+  if known.closed_at is some(closed)
+      and at - closed > period
+      and not fills_gap(run, closed, at, period) {
     found.first_seen == at
   } else if at < known.first_seen and known.first_seen - at <= period {
     found.first_seen <= at

@@ -14,6 +14,7 @@ import ./names { MachineName, Name, PackageName, Vulnerability }
 import ./risk { Exposure, Policy }
 import ./scanners
 import ./standing { Exception, Reason, Standing }
+import ./unrated { Unrated }
 
 pub data Machine { owner: Name?, exposure: Exposure }
 
@@ -42,6 +43,14 @@ pub FindingIndexes is store.Indexes<FindingKey, Finding> {
   fn add_keys(edit self, key: FindingKey, found: Finding) {
     @id.add_unique(finding_id(key))
     if found.is_open() { @open_on.add(key.0) }
+  }
+}
+
+pub data UnratedIndexes { listed_on: store.Index<MachineName> }
+
+pub UnratedIndexes is store.Indexes<FindingKey, Unrated> {
+  fn add_keys(edit self, key: FindingKey, run: Unrated) {
+    if run.ended_at is none { @listed_on.add(key.0) }
   }
 }
 
@@ -87,9 +96,8 @@ pub type State {
   pub requests: store.Table<Text, ExceptionRequest> = store.Table(),  // Ids go up with time.
   pub held: store.Table<HeldKey, Held> = store.Table(),               // Each request's findings.
 
-  // The newest scan that saw each flaw without rating it. Most of these flaws have no finding, but
-  // a late report may yet open one, and that scan mustn't close it.
-  pub unrated: store.Table<FindingKey, Moment> = store.Table(),
+  // Most of these flaws have no finding, but a late report may yet open one.
+  pub unrated: store.Table<FindingKey, Unrated, store.InMemory, UnratedIndexes> = store.Table(),
 }
 
 pub State is store.Tables
@@ -100,7 +108,8 @@ pub fn State.machine_of(self, key: FindingKey) -> Machine {
   @machines.get(key.0) else panic("a report adds each machine that it names")
 }
 
-pub fn State.unrated_at(self, key: FindingKey) -> Moment? { @unrated.get(key) }
+// The newest scan that saw a flaw without rating it.
+pub fn State.unrated_at(self, key: FindingKey) -> Moment? { @unrated.get(key)?.last_seen }
 
 fn State.status_of(self, request: Str, now: Moment) -> exception_request.Status? {
   @requests.read(request, asked => asked.status(now))
@@ -171,7 +180,7 @@ pub State is saved_state.Stored {
       reports,
       requests,
       held,
-      unrated,
+      unrated: runs,
     } = after
 
     is_admin = access.allows(tx.role, :administer)
@@ -191,7 +200,7 @@ pub State is saved_state.Stored {
       access.allows(tx.role, :submit_reports) and reports.size() > before.reports.size()
     by_report = findings.all_changes(before.findings, (_, _, _) => is_new_report)
       and coverage.all_changes(before.coverage, (_, _, _) => is_new_report)
-      and unrated.all_changes(before.unrated, (_, _, _) => is_new_report)
+      and runs.all_changes(before.unrated, (_, _, _) => is_new_report)
     tx.guard_rule("only a scanner's new report changes findings", by_report)
 
     numbered = numbers.all_changes(before.scanners, (_, was, _) => is_new_report and was is none)

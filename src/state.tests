@@ -64,7 +64,7 @@ test "only an admin changes the policy, keys and machines" {
   expect allowed(with_finding(), state => state.machines.put(web, isolated)) == [:admin]
 }
 
-fn see_unrated(edit state: State, day: Int) { state.unrated.put(flaw, on_day(day)) }
+fn see_unrated(edit state: State, day: Int) { state.unrated.put(flaw, Unrated(on_day(day))) }
 
 test "only a scanner's new report changes findings" {
   seen_again = Finding { ..Finding(on_day(0), high), last_seen: on_day(1) }

@@ -97,3 +97,19 @@ test "a newer unknown keeps a finding open at its newest rating, however the rep
     expect shown("severity") == "high" and overdue_for(ann) == 1
   })
 }
+
+test "a flaw that returns in time as unknown has its age once it's rated" with scenarios {
+  with_anns_machines((scanner, _, today) => {
+    (back, age) = each((90, 100), (60, 100), (59, 0))
+    _ = submit(scanner, today - 24h * 100, [rated])
+    _ = submit(scanner, today - 24h * 90, [clean])
+    expect submit(scanner, today - 24h * back, [unknown]).int_at("counts.returned") == 0
+    expect shown("status") == "closed"
+
+    kill()
+    start([])
+    expect submit(scanner, today, [rated]).int_at("counts.returned") == 1
+    expect shown("first_seen") == "{today - 24h * age}"
+    expect admin().get(scenes.first_finding("")).int_at("returns") == 1
+  })
+}
