@@ -32,6 +32,13 @@ pub data Event { at: Moment, source: Source, change: Change }
 // By a finding's id, and then in the order in which they were recorded.
 pub type Events = store.Table<(Text, Int), Event>
 
+// No event that was there before has been changed or removed.
+pub spec fn extends(events: Events, before: Events) -> Bool {
+  every key: (Text, Int) {
+    before.row(key) is none or events.row(key) == before.row(key)
+  }
+}
+
 pub fn add(edit events: Events, finding_id: Str, take event: Event) {
   events.insert((finding_id, events.count_under(finding_id)), event)
 }

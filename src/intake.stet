@@ -15,8 +15,10 @@ pub fn receive(edit state: State, id: Str, scan: Scan, by: Str, now: Moment) -> 
   claim result == not (old state).reports.has(id)
   claim state.reports.has(id)
   claim result or identical(state, old state)
+  claim not result or state.reports.differs_only_at((old state).reports, id)
   claim if (old state).is_settled() { state.is_settled() }
   claim if (old state).has_every_machine() { state.has_every_machine() }
+  claim history.extends(state.events, (old state).events)
   claim if scanners.are_distinct((old state).scanners) { scanners.are_distinct(state.scanners) }
 
   // A new report is applied whole, as its sender's, and as of when it was scanned.
@@ -85,6 +87,7 @@ fn apply(
   proved require scanned.has_no_repeats()
   claim if (old state).is_settled() { state.is_settled() }
   claim if (old state).has_every_machine() { state.has_every_machine() }
+  claim history.extends(state.events, (old state).events)
   claim every key: FindingKey {
     if key.0 == scanned.name {
       matching.is_applied_to(old state, state, at, sender, scanned, key)
@@ -170,6 +173,7 @@ fn record_sightings(
 ) {
   proved require scanned.has_no_repeats()
   claim identical(state.coverage, (old state).coverage)
+  claim history.extends(state.events, (old state).events)
   claim every key: FindingKey {
     if sees(scanned, key) {
       state.findings.row(key) is some(found) and found.last_seen >= at
@@ -204,6 +208,10 @@ fn record_skipped(edit state: State, at: Moment, scanned: MachineScan) {
     state.unrated_at(key) == unrated_after((old state).unrated_at(key), at, scanned, key)
   }
 
+  claim every key: FindingKey {
+    key.0 == scanned.name or state.unrated.row(key) == (old state).unrated.row(key)
+  }
+
   for (package, vulnerability) in scanned.skipped {
     key: FindingKey = (scanned.name, package, vulnerability)
     run = state.unrated.get(key) else Unrated(at)
@@ -214,6 +222,9 @@ fn record_skipped(edit state: State, at: Moment, scanned: MachineScan) {
 // A run of unrated sightings ends with a later scan that covers the flaw's finding.
 fn end_unrated(edit state: State, machine: MachineName, covered: Coverage) {
   claim every key: FindingKey { state.unrated_at(key) == (old state).unrated_at(key) }
+  claim every key: FindingKey {
+    key.0 == machine or state.unrated.row(key) == (old state).unrated.row(key)
+  }
 
   for key in state.unrated.all_with_key(it => it.listed_on, machine).keys() {
     run = state.unrated.get(key) else panic("an index has only stored rows")
@@ -234,6 +245,7 @@ fn close_unseen(
   edit tally: Tally,
 ) {
   claim identical(state.coverage, (old state).coverage)
+  claim history.extends(state.events, (old state).events)
   claim every key: FindingKey {
     before = (old state).findings.row(key)
     state.findings.row(key)

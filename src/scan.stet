@@ -179,18 +179,28 @@ fn merged_problem(
   Problem { package: flaw.0, vulnerability: flaw.1, sighting }
 }
 
+// Every flaw that the entries list as unknown, repeats included.
+fn unknown_in(entries: [SentMachine]) -> List<Flaw> {
+  claim every flaw: Flaw { result.has(flaw) == is_said_unknown(entries, flaw) }
+
+  entries.flat_map(
+    entry => entry.packages.flat_map(package => package.problems.filter_map(problem => {
+      if problem.severity is :unknown { (package.name, problem.id) } else { none }
+    }))
+  )
+}
+
 fn skipped_in(entries: [SentMachine], rated: [Problem]) -> List<Flaw> {
   claim every flaw: Flaw {
     result.has(flaw) == (is_said_unknown(entries, flaw) and not rates(rated, flaw))
   }
 
-  var flaws = Set.of(entries.flat_map(entry => entry.packages.flat_map(package => {
-    package.problems
-      .filter(problem => problem.severity is :unknown)
-      .map(problem => (package.name, problem.id))
-  })))
+  var flaws = Set.of(unknown_in(entries))
+  for done, problem in rated {
+    invariant every flaw: Flaw {
+      flaws.has(flaw) == (is_said_unknown(entries, flaw) and not rates(rated[..done], flaw))
+    }
 
-  for problem in rated {
     _ = flaws.swap_remove((problem.package, problem.vulnerability))
   }
 
