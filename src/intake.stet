@@ -46,6 +46,12 @@ pub fn receive(edit state: State, id: Str, scan: Scan, by: Str, now: Moment) -> 
     matching.keeps_age(was, found, scan.at, risk.day * state.policy.return_days)
   }
 
+  // Rule 13. A flaw becomes a finding just when a new report rates it.
+  claim every key: FindingKey {
+    is_rated = result and any scanned in scan.machines { sees(scanned, key) }
+    (state.findings.row(key) is not none) == (is_rated or (old state).findings.row(key) is not none)
+  }
+
   if state.reports.has(id) { return false }
   var tally = Tally {}
   sender = Sender { id: by, number: scanners.number_of(edit state.scanners, by) }

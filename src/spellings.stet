@@ -28,6 +28,9 @@ pub type SentFix = Text
 
 // An empty fix is the same as one that's left out.
 pub fn fix_of(sent: SentFix?) -> Version? {
+  claim (result is none) == (sent is not some(text) or text == "")
+  claim result is not some(version) or (sent is some(text) and version == text)
+
   fix = try sent
   if fix.is_empty() { none } else { Version(fix) }
 }
