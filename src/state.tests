@@ -1,5 +1,6 @@
 // These tests break each rule in `State.rules` on purpose. The routes never do, so nothing else
 // would notice if a rule were weakened or removed.
+import bytes
 import ./access { Role }
 import ./exception_request { Action, Decision, Terms }
 import ./finding { Sighting }
@@ -148,6 +149,21 @@ test "only an approver changes an exception, and it expires in time" {
 test "history and receipts are never rewritten" {
   expect allowed(with_finding(), state => state.events.remove(("f", 0))).is_empty()
   expect allowed(with_finding(), state => state.reports.remove("first")).is_empty()
+}
+
+// A receipt as it was saved before skipped flaws were counted.
+data OldTally { machines: Int, problems: Int, opened: Int, returned: Int, closed: Int }
+data OldReceipt { scanner: Text, scanned_at: Moment, received_at: Moment, tally: OldTally }
+OldReceipt is store.Row
+
+test "a receipt that an earlier release saved has skipped nothing" {
+  (scanner, scanned_at, received_at) = ("s", on_day(1), on_day(2))
+  counts = OldTally { machines: 1, problems: 9, opened: 2, returned: 3, closed: 4 }
+  var row = List<u8>()
+  bytes.write_row(OldReceipt { scanner, scanned_at, received_at, tally: counts }, edit row)
+
+  tally = Tally { machines: 1, problems: 9, opened: 2, returned: 3, closed: 4, skipped: 0 }
+  expect bytes.read_row<Receipt>(row) == Receipt { scanner, scanned_at, received_at, tally }
 }
 
 const terms = Terms {
