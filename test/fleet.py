@@ -32,9 +32,9 @@ def call(token, path, body=None):
     return reply.status, json.load(reply)
 
 
-def report(days_ago, flawed_packages):
+def report(days_ago, flawed_packages, severity="high"):
     """Returns a report on the whole fleet, padded to the largest size."""
-    problems = [{"id": f"CVE-2026-{n}", "severity": "high", "fixed_in": f"1.{n + 1}"} for n in range(FLAWS)]
+    problems = [{"id": f"CVE-2026-{n}", "severity": severity, "fixed_in": f"1.{n + 1}"} for n in range(FLAWS)]
     packages = [
         {"name": f"package-{n}", "version": "1.0", "problems": problems if n < flawed_packages else []}
         for n in range(PACKAGES)
@@ -55,6 +55,15 @@ def wide_report():
     return json.dumps({"scanned_at": at, "machines": machines}, separators=(",", ":")).encode()
 
 
+def unrated_report():
+    """Returns a report of 490 new machines with 1,000 unrated flaws each, in nearly 16 MiB."""
+    problems = [{"id": str(n), "severity": "unknown"} for n in range(1000)]
+    packages = [{"name": "linux", "version": "1.0", "problems": problems}]
+    machines = [{"name": f"box-{n}", "packages": packages} for n in range(490)]
+    at = datetime.now(timezone.utc).isoformat()
+    return json.dumps({"scanned_at": at, "machines": machines}, separators=(",", ":")).encode()
+
+
 server = start()
 try:
     scanner = call(ADMIN, "/keys", b'{"name": "nightly", "role": "scanner"}')[1]["token"]
@@ -66,6 +75,13 @@ try:
     server.wait()
     server = start()
     assert call(scanner, "/reports", first) == (200, receipt)
+
+    # Unrated flaws neither close findings nor open them.
+    status, receipt = call(scanner, "/reports", report(10, FLAWED_PACKAGES, "UNKNOWN"))
+    assert status == 201 and receipt["counts"]["skipped"] == FINDINGS, receipt
+    status, receipt = call(scanner, "/reports", unrated_report())
+    assert status == 201 and receipt["counts"]["skipped"] == 490 * 1000, receipt
+    assert receipt["counts"]["opened"] == 0, receipt
 
     overdue = call(ADMIN, "/overdue")[1]
     assert overdue["overdue"]["total"] == FINDINGS, overdue["overdue"]
