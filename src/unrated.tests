@@ -1,6 +1,6 @@
 // Scenes with problems whose severity is `unknown`.
 import tasks
-import server/scenarios { kill, start }
+import server/scenarios { TestClient, kill, start }
 import ./request_scenes { column, findings_and_histories, overdue_for }
 import ./scenes { admin, report, submit, with_anns_machines }
 
@@ -111,5 +111,71 @@ test "a flaw that returns in time as unknown has its age once it's rated" with s
     expect submit(scanner, today, [rated]).int_at("counts.returned") == 1
     expect shown("first_seen") == "{today - 24h * age}"
     expect admin().get(scenes.first_finding("")).int_at("returns") == 1
+  })
+}
+
+test "a flaw that's back in time as unknown is overdue again, as it was last rated" with scenarios {
+  with_anns_machines((scanner, ann, today) => {
+    _ = submit(scanner, today - 24h * 60, [rated])
+    _ = submit(scanner, today - 24h * 50, [clean])
+    expect submit(scanner, today - 24h * 49, [unknown]).json_at("counts")
+      == `{"machines":1,"problems":0,"opened":0,"returned":1,"closed":0,"skipped":1}`
+    expect submit(scanner, today - 24h, [unknown]).json_at("counts")
+      == `{"machines":1,"problems":0,"opened":0,"returned":0,"closed":0,"skipped":1}`
+
+    expect ["severity", "first_seen", "last_seen", "deadline"].map(field => shown(field))
+      == ["high", "{today - 24h * 60}", "{today - 24h * 60}", "{today - 24h * 46}"]
+    list = ann.get("/overdue")
+    expect list.text_at("updates.0.versions.0.update_to") == "3.0.13"
+    expect list.int_at("updates.0.findings.0.returns") == 1
+
+    history = ann.get("{scenes.first_finding("")}/history")
+    expect column(history, "change.type") == ["opened", "closed", "returned"]
+    expect history.json_at("items.2.change.kept_age") == "true"
+  })
+}
+
+// Sends each scan in turn, as of so many days ago, and returns the finding's status and age.
+fn after_scans(scanner: TestClient, today: Moment, scans: [(Int, Str)]) -> (Text, Int) {
+  for (days, line) in scans { _ = submit(scanner, today - 24h * days, [line]) }
+  found = admin().get(scenes.first_finding(""))
+  age = scans
+    .map(scan => scan.0)
+    .first_where(days => { found.text_at("first_seen") == "{today - 24h * days}" })
+
+  (found.text_at("status"), age else panic("an age starts with one of the scans"))
+}
+
+test "an unknown reopens a finding up to the period's last instant, unless a newer scan is clean"
+    with scenarios {
+  with_anns_machines((scanner, _, today) => {
+    (scans, status, age): (List<(Int, Str)>, Str, Int) = each(
+      ([(20, unknown)], "overdue", 60),
+      ([(19, unknown)], "closed", 60),
+      ([(19, unknown), (10, rated)], "open", 10),
+      ([(5, clean), (40, unknown)], "closed", 60),
+    )
+
+    expect after_scans(scanner, today, [(60, rated), (50, clean)] + scans) == (status, age)
+  })
+}
+
+test "an unknown that's no older than a clean scan leaves it overdue, whichever arrives first"
+    with scenarios {
+  with_anns_machines((scanner, _, today) => {
+    var scans: List<(Int, Str)> = [(2, clean), (each(1, 2), unknown)]
+    if each(false, true) { scans.reverse() }
+    expect after_scans(scanner, today, [(60, rated)] + scans) == ("overdue", 60)
+  })
+}
+
+test "the scanner whose unknown reopens a finding can close it by leaving its package out"
+    with scenarios {
+  with_anns_machines((scanner, _, today) => {
+    other = scenes.signed_in("other", "scanner")
+    expect after_scans(scanner, today, [(60, rated), (10, "web-1 *")]) == ("closed", 60)
+    _ = submit(other, today - 24h * 9, [unknown])
+    expect shown("status") == "overdue"
+    expect submit(other, today - 24h, ["web-1 *"]).int_at("counts.closed") == 1
   })
 }
