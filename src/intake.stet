@@ -46,6 +46,12 @@ pub fn receive(edit state: State, id: Str, scan: Scan, by: Str, now: Moment) -> 
     matching.keeps_age(was, found, scan.at, risk.day * state.policy.return_days)
   }
 
+  claim if result {
+    state.scanners.row(by) is some(scanner) and every key: FindingKey {
+      matching.is_open_while_listed(old state, state.findings.row(key), scan, scanner, key)
+    }
+  }
+
   // Rule 13. A flaw becomes a finding just when a new report rates it.
   claim every key: FindingKey {
     is_rated = result and any scanned in scan.machines { sees(scanned, key) }

@@ -307,30 +307,33 @@ test "with one scanner, it makes no difference which reports came before the upg
 // What a scan of one package says of one flaw.
 type Listing = rated | unknown | absent
 
-fn finding_after(nights: [(Int, Listing)]) -> Finding? {
-  var state = State {}
+// With no listing, it's a scan of all packages that leaves the flaw's out. It also lists a package
+// that's named for its turn, so that it's never a repeat.
+fn receive_listing(edit state: State, by: Two, day: Int, listing: Listing?) {
   state.policy.return_days = return_days
   (name, package, id) = key_of(0, 0, 0)
-  for (day, listing) in nights {
-    problems: List<SentProblem> = match listing {
+  var packages: List<SentPackage> = [
+    SentPackage { name: "turn-{state.reports.size()}", version: "1", problems: [] },
+  ]
+  if listing is some(said) {
+    problems: List<SentProblem> = match said {
       :rated => [SentProblem { id, severity: :rated(:high), fixed_in: none }]
       :unknown => [SentProblem { id, severity: :unknown, fixed_in: none }]
       :absent => []
     }
 
-    machine = SentMachine {
-      name,
-      packages: [SentPackage { name: package, version: "1", problems }],
-    }
-
-    receive_checked(
-      edit state,
-      Scan.of(SentReport { scanned_at: on_day(day), machines: [machine] }),
-      "s",
-    )
+    packages.push(SentPackage { name: package, version: "1", problems })
   }
 
-  state.findings.get((name, package, id))
+  machine = SentMachine { name, all_packages: listing is none, packages }
+  sent = Scan.of(SentReport { scanned_at: on_day(day), machines: [machine] })
+  receive_checked(edit state, sent, "s{by}")
+}
+
+fn finding_after(nights: [(Int, Listing)]) -> Finding? {
+  var state = State {}
+  for (day, listing) in nights { receive_listing(edit state, 0, day, listing) }
+  state.findings.get(key_of(0, 0, 0))
 }
 
 type Gap = Int where 1 <= it <= 3
@@ -393,4 +396,25 @@ test "in any order, a rated flaw's finding is open unless a scan since has found
   }
 
   expect nights.any(((day, listing)) => on_day(day) == known.first_seen and listing is :rated)
+}
+
+test "an unknown reopens a finding just if a rating would have left it open with its age" (
+  nights: List<(Two, Day, Listing?)>,
+) {
+  key = key_of(0, 0, 0)
+  var state = State {}
+  receive_listing(edit state, 0, 0, :rated)
+  receive_listing(edit state, 0, 1, :absent)
+  for (by, day, listing) in nights {
+    var if_rated = copy state
+    known = state.findings.get(key) else panic("the flaw was rated")
+    receive_listing(edit state, by, day, listing)
+    if listing is not some(:unknown) { continue }
+
+    receive_listing(edit if_rated, by, day, :rated)
+    rated = if_rated.findings.get(key) else panic("the flaw was rated")
+    is_back = not known.is_open() and rated.is_open() and rated.first_seen == known.first_seen
+    back = Finding { ..known, closed_at: none, returns: rated.returns, reporters: rated.reporters }
+    expect state.findings.get(key) == if is_back { back } else { known }
+  }
 }

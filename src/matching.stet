@@ -288,3 +288,30 @@ pub spec fn keeps_age(was: Finding?, now: Finding?, at: Moment, period: Period) 
     and (found.first_seen <= known.first_seen
       or (known.closed_at is some(closed) and at - closed > period))
 }
+
+// Rule 15. A finding is open after a report that lists its flaw, unless a later scan covers it or
+// the flaw is back unrated after the period. The sender's own later scans count, and so does one
+// whose sender wasn't recorded.
+pub spec fn is_open_while_listed(
+  before: State,
+  now: Finding?,
+  scan: Scan,
+  scanner: Scanner,
+  key: FindingKey,
+) -> Bool {
+  closed = now?.closed_at else return true
+  known = before.findings.row(key)
+  reporters = (known?.reporters else []) + [scanner, scanners.unrecorded]
+  is_overruled = closed > scan.at or any later: Moment {
+    later > scan.at and before.coverage_of(key.0).covers_at(key.1, reporters, later)
+  }
+
+  period = risk.day * before.policy.return_days
+  is_too_late = known?.closed_at == closed
+    and scan.at - closed > period
+    and not fills_gap(before.unrated.row(key), closed, scan.at, period)
+
+  is_overruled or every scanned in scan.machines {
+    not sees(scanned, key) and (is_too_late or not skips(scanned, key))
+  }
+}
