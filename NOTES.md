@@ -1,7 +1,7 @@
 # Notes
 
 ## Open questions about the spec
-- **Should a flaw that's listed as `unknown` reopen its closed finding?** Such a problem is to be skipped, but rules 1 and 2 go by what a scan sees. So it's skipped, except that it keeps an open finding from closing and a returning flaw from losing its age. A closed finding stays closed until a scan rates it again, so it's on no overdue list meanwhile. Had the clean scan arrived after the newer `unknown` one, the finding would have stayed open.
+- **Should a late `unknown` reopen a finding if its own scanner has since left the package out?** Say that `b` has never reported the finding, and has already sent a newer `all_packages` scan without the package. A rating would have let that scan close it again, so the `unknown` doesn't reopen it, and `b` still hasn't reported it. Rule 15 counts `b`'s newer scan as covering it here, since the flaw is gone by `b`'s own account.
 
 ## Rules that must always hold
 1. A finding closes only when a later scan covers the same machine and package, and no longer sees it.
@@ -18,6 +18,7 @@
 12. Revoking a request never removes an exception that came from elsewhere.
 13. A flaw that no scan has rated never becomes a finding.
 14. A report that an earlier release accepted keeps its id, and is still a repeat if it's sent again.
+15. A finding is never closed while the newest scan that covers it lists its flaw, unless the flaw came back unrated after the return period. One that an earlier release left closed may wait for its next scan.
 
 ## Other rules
 - **A scan covers** each package that it lists, whoever sent it, so of two scanners that disagree about a package that both list, the newer scan wins. With `all_packages` it also covers the findings that its scanner has reported, in any report received so far, even a late one or one from before a closing.
@@ -31,8 +32,8 @@
 - **The same report** means the same time, places and problems, whatever their order, spelling or sender. A skipped flaw is part of that, but its fix and installed version aren't. A repeat gets the first receipt, for good, and doesn't count as its sender's scan or sighting.
 - **Names.** Machines' and flaws' names ignore case, and packages' don't. A package's version isn't part of a finding's place, so an update that leaves the flaw leaves its age.
 - **A package that's listed twice** has all the flaws of both entries. A flaw that's in both has the worse severity, and the later fix. It has no fix if a copy without one is already at that version or past it. The same goes for two scans at one instant.
-- **A skipped flaw is still seen** (rule 1). Neither that scan nor one that's no later closes its finding, even a finding that a late report opens afterwards. The finding keeps its severity, fix, `last_seen` and scanners, which only rated problems set. The flaw counts as `skipped` whether or not it has a finding.
-- **A flaw that returns as `unknown`** within the period keeps its age (rule 2) when a scan next rates it, unless it has been gone for over the period in between. If it returns later, its new age starts with the scan that rates it. A late report's `unknown` never changes the age of an open finding.
+- **A skipped flaw is still seen** (rule 1). Neither that scan nor one that's no later closes its finding, even a finding that a late report opens afterwards. The finding keeps its severity, fix and `last_seen`, which only rated problems set. It gains a scanner only if the `unknown` reopens it. The flaw counts as `skipped` whether or not it has a finding.
+- **A flaw that returns as `unknown`** reopens its finding exactly when a rating in its place would have left it open with its old age. Otherwise the finding stays as it is. If the flaw was gone for over the period, its new age starts with the scan that rates it. A late report's `unknown` never changes the age of an open finding.
 - **A return after the period** starts a new age, under the same id and history.
 - **An unknown machine** is added with no owner, as `internet`. Only admins and approvers see it until it's described.
 - **Nothing is deleted,** apart from keys and exceptions. README.md says how to retire a machine or a scanner.

@@ -1,7 +1,7 @@
 // Matching a scan to the findings that earlier ones left.
 import ./coverage { Coverage }
 import ./finding { Finding, Sighting }
-import ./history { Event, Source }
+import ./history { Change, Event, Returned, Source }
 import ./matching { after_check, sees, unrated_after }
 import ./names { MachineName }
 import ./risk { Policy }
@@ -113,6 +113,7 @@ fn apply(
   reporters = reporters_for(state, covered, at, sender)
   covered.add(at, sender.number, scanned)
   record_sightings(edit state, at, reporters, scanned, source, edit tally)
+  reopen_skipped(edit state, at, reporters, scanned, covered, source, edit tally)
   record_skipped(edit state, at, scanned)
   end_unrated(edit state, scanned.name, covered)
   close_unseen(edit state, scanned.name, covered, source, edit tally)
@@ -124,9 +125,7 @@ fn apply(
 // A late sighting may be older than a scan of all packages whose scanner wasn't recorded. If the
 // receipts show that to be the same scanner, the sighting counts as the unrecorded one's too.
 fn reporters_for(state: State, covered: Coverage, at: Moment, sender: Sender) -> List<Scanner> {
-  claim every scanner: Scanner {
-    result.has(scanner) == matching.counts_as(state, covered, at, sender, scanner)
-  }
+  claim result == matching.senders_of(state, covered, at, sender)
 
   if covered.all_by.get(scanners.unrecorded) is some(scanned_at) and at < scanned_at {
     receipts = state.reports.all_with_key(it => it.scanned_at, scanned_at).values()
@@ -150,7 +149,7 @@ spec fn is_recorded(
   opaque
   now is some(found)
     and matching.follows_sighting(was, found, run, at, seen, risk.day * policy.return_days)
-    and matching.has_reporters(was, found, scanner => reporters.has(scanner))
+    and matching.has_reporters(was, found, reporters)
     and found.closed_at == matching.closing_after_sighting(was, at, none)
 }
 
@@ -212,6 +211,71 @@ fn record_sightings(
 
     state.findings.put(key, after)
     tally.problems += 1
+  }
+}
+
+// An unknown reopens a finding where a rating would have left it open with its old age.
+fn reopening(
+  state: State,
+  covered: Coverage,
+  at: Moment,
+  reporters: [Scanner],
+  key: FindingKey,
+) -> Finding? {
+  proved require not reporters.is_empty()
+  claim (result is not none) == matching.is_back(state, covered, at, reporters, key)
+  claim result is none or matching.is_reopened(state.findings.row(key), result, reporters)
+
+  known = try state.findings.get(key)
+  closed = try known.closed_at
+  (run, period) = (state.unrated.get(key), state.policy.return_period())
+  keeps_age = (closed <= at and at - closed <= period)
+    or (run is some(since) and since.carries_age(known, at, period))
+  if not keeps_age { return none }
+
+  back = known.reopened().reported_by(reporters)
+  checked = covered.checked_at(key.1, back.reporters) else at
+  if checked > max(run?.last_seen else at, at) { none } else { back }
+}
+
+fn reopen_skipped(
+  edit state: State,
+  at: Moment,
+  reporters: [Scanner],
+  scanned: MachineScan,
+  covered: Coverage,
+  source: Source,
+  edit tally: Tally,
+) {
+  proved require not reporters.is_empty()
+  claim history.extends(state.events, (old state).events)
+  claim every key: FindingKey {
+    (was, now) = ((old state).findings.row(key), state.findings.row(key))
+    if matching.skips(scanned, key) and matching.is_back(old state, covered, at, reporters, key) {
+      matching.is_reopened(was, now, reporters)
+    } else {
+      now == was
+    }
+  }
+
+  for done, (package, vulnerability) in scanned.skipped {
+    invariant every other: FindingKey {
+      (was, now) = ((old state).findings.row(other), state.findings.row(other))
+      if other.0 == scanned.name
+          and scanned.skipped[..done].has((other.1, other.2))
+          and matching.is_back(old state, covered, at, reporters, other) {
+        matching.is_reopened(was, now, reporters)
+      } else {
+        now == was
+      }
+    }
+
+    key: FindingKey = (scanned.name, package, vulnerability)
+    back = reopening(state, covered, at, reporters, key) else continue
+    tally.returned += 1
+    change = Change.returned(Returned { kept_age: true })
+    history.add(edit state.events, finding_id(key), Event { at, source, change })
+    state.findings.put(key, back)
   }
 }
 

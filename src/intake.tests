@@ -356,6 +356,8 @@ fn expect_model_with_unknowns(steps: [(Gap, Listing)]) {
       first_day = if has_age and expected is some(known) { known.first_day } else { day }
       expected = Expected { severity: :high, first_day, last_day: day, closed_day: none }
       has_age = true
+    } else if has_age and edit expected is some(known) {
+      known.closed_day = none
     }
   }
 
@@ -392,6 +394,7 @@ test "in any order, a rated flaw's finding is open unless a scan since has found
   if absent <= rated { expect known.is_open() }
   if absent > max(rated, unknown) { expect not known.is_open() }
   if known.closed_at is some(closed) {
+    if absent <= unknown { expect on_day(unknown) - closed > 24h * return_days }
     expect nights.any(((day, listing)) => on_day(day) == closed and listing is :absent)
   }
 
@@ -417,4 +420,16 @@ test "an unknown reopens a finding just if a rating would have left it open with
     back = Finding { ..known, closed_at: none, returns: rated.returns, reporters: rated.reporters }
     expect state.findings.get(key) == if is_back { back } else { known }
   }
+}
+
+test "a finding that an earlier release left closed is reopened by its next unknown" {
+  key = key_of(0, 0, 0)
+  var state = State {}
+  receive_listing(edit state, 0, 0, :rated)
+  receive_listing(edit state, 0, 1, :absent)
+  state.unrated.put(key, Unrated(on_day(2)))
+  receive_listing(edit state, 0, 11, :unknown)
+  expect state.findings.get(key) is some(found)
+    and found.is_open()
+    and found.first_seen == on_day(0)
 }

@@ -68,9 +68,15 @@ pub spec fn is_applied_to(
   (was, now) = (before.findings.row(key), after.findings.row(key))
   (earlier, covered) = (before.coverage_of(key.0), after.coverage_of(key.0))
   unrated_at = after.unrated_at(key)
+  senders = senders_of(before, earlier, at, sender)
   covered.follows(earlier, at, sender.number, scanned)
     and unrated_at == unrated_after(before.unrated_at(key), at, scanned, key)
-    and (sees(scanned, key) or now == after_check(was, covered, key.1, unrated_at))
+    and (sees(scanned, key)
+      or if skips(scanned, key) and is_back(before, covered, at, senders, key) {
+        is_reopened(was, now, senders)
+      } else {
+        now == after_check(was, covered, key.1, unrated_at)
+      })
     and every problem in scanned.problems {
       if problem.package == key.1 and problem.vulnerability == key.2 {
         now is some(found)
@@ -82,7 +88,7 @@ pub spec fn is_applied_to(
             problem.sighting,
             risk.day * before.policy.return_days,
           )
-          and has_reporters(was, found, scanner => counts_as(before, earlier, at, sender, scanner))
+          and has_reporters(was, found, senders)
           and found.closed_at == closing_after_sighting(
             was,
             at,
@@ -90,6 +96,38 @@ pub spec fn is_applied_to(
           )
       }
     }
+}
+
+// A flaw that's listed as unknown at this time is back soon enough to keep its age. No scan that
+// covers it, now that `senders` have reported it, is later than the last to list it.
+pub spec fn is_back(
+  before: State,
+  covered: Coverage,
+  at: Moment,
+  senders: [Scanner],
+  key: FindingKey,
+) -> Bool {
+  period = risk.day * before.policy.return_days
+  last_listed = max(before.unrated_at(key) else at, at)
+  before.findings.row(key) is some(known)
+    and known.closed_at is some(closed)
+    and closed <= at
+    and (at - closed <= period or fills_gap(before.unrated.row(key), closed, at, period))
+    and (covered.packages.get(key.1) is not some(checked) or checked <= last_listed)
+    and every scanner: Scanner {
+      if (known.reporters.has(scanner) or senders.has(scanner))
+          and covered.all_by.get(scanner) is some(checked) {
+        checked <= last_listed
+      }
+    }
+}
+
+// It keeps its age, severity, fix and last rated sighting.
+pub spec fn is_reopened(was: Finding?, now: Finding?, senders: [Scanner]) -> Bool {
+  (some(known), some(found)) = (was, now) else return false
+  found == Finding { ..known, closed_at: none, returns: found.returns, reporters: found.reporters }
+    and found.returns == known.returns + 1
+    and has_reporters(was, found, senders)
 }
 
 // An open finding closes as of the newest scan that covers it, if that's after its last sighting.
@@ -138,29 +176,23 @@ pub spec fn follows_sighting(
 
 // A sighting is its sender's. If it's older than the machine's unrecorded scan, and nobody else
 // sent a report of that instant, it's that scan's scanner's too.
-pub spec fn counts_as(
-  state: State,
-  covered: Coverage,
-  at: Moment,
-  sender: Sender,
-  scanner: Scanner,
-) -> Bool {
-  scanner == sender.number
-    or (scanner == scanners.unrecorded
-      and covered.all_by.get(scanner) is some(scanned_at)
-      and at < scanned_at
-      and every id: Text {
-        if state.reports.row(id) is some(receipt) and receipt.scanned_at == scanned_at {
-          receipt.scanner == sender.id
-        }
-      })
+pub spec fn senders_of(state: State, covered: Coverage, at: Moment, sender: Sender) -> [Scanner] {
+  is_unrecorded = covered.all_by.get(scanners.unrecorded) is some(scanned_at)
+    and at < scanned_at
+    and every id: Text {
+      if state.reports.row(id) is some(receipt) and receipt.scanned_at == scanned_at {
+        receipt.scanner == sender.id
+      }
+    }
+
+  if is_unrecorded { [sender.number, scanners.unrecorded] } else { [sender.number] }
 }
 
 // A finding gains the scanner that sees it and no other, and never loses one.
-pub spec fn has_reporters(was: Finding?, found: Finding, is_sender: fn(Scanner) -> Bool) -> Bool {
+pub spec fn has_reporters(was: Finding?, found: Finding, senders: [Scanner]) -> Bool {
   every other: Scanner {
     found.reporters.has(other)
-      == (is_sender(other) or (was is some(known) and known.reporters.has(other)))
+      == (senders.has(other) or (was is some(known) and known.reporters.has(other)))
   }
 }
 

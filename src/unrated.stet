@@ -1,5 +1,5 @@
-// What's kept of a flaw that scans list as `unknown`. That never makes or changes a finding. But
-// the flaw is there, so its finding mustn't close, or lose its age as if it had stayed away.
+// What's kept of a flaw that scans list as `unknown`. That never makes or rates a finding. But the
+// flaw is there, so its finding mustn't close, or lose its age as if it had stayed away.
 import ./finding { Finding }
 import ./risk { Period }
 

@@ -103,12 +103,13 @@ test "a flaw that returns in time as unknown has its age once it's rated" with s
     (back, age) = each((90, 100), (60, 100), (59, 0))
     _ = submit(scanner, today - 24h * 100, [rated])
     _ = submit(scanner, today - 24h * 90, [clean])
-    expect submit(scanner, today - 24h * back, [unknown]).int_at("counts.returned") == 0
-    expect shown("status") == "closed"
+    returns = if age > 0 { 1 } else { 0 }
+    expect submit(scanner, today - 24h * back, [unknown]).int_at("counts.returned") == returns
+    expect shown("status") == if age > 0 { "overdue" } else { "closed" }
 
     kill()
     start([])
-    expect submit(scanner, today, [rated]).int_at("counts.returned") == 1
+    expect submit(scanner, today, [rated]).int_at("counts.returned") == 1 - returns
     expect shown("first_seen") == "{today - 24h * age}"
     expect admin().get(scenes.first_finding("")).int_at("returns") == 1
   })
