@@ -1,4 +1,5 @@
 import bytes
+import ./names { Vulnerability }
 
 fn on_day(number: Int) -> Moment { Moment.epoch() + 24h * number }
 
@@ -12,4 +13,54 @@ test "an earlier release's scan of all packages is kept, as no known scanner's" 
   expect covered.checked_at("zip", [Scanner(1), scanners.unrecorded]) == all_at
   expect covered.checked_at("zip", [Scanner(1)]) is none
   expect covered.checked_at("ssl", [Scanner(1)]) == on_day(7)
+}
+
+const web = MachineName("web")
+
+type Few = Int where 0 <= it < 3
+type Day = Int where 0 <= it < 12
+type Package = Int where 0 <= it < 6
+
+// `room` is how many other packages it may save again.
+data Drawn { by: Few, day: Day, all_packages: Bool, packages: List<Package>, room: Few }
+
+fn add_drawn(edit pages: Pages, drawn: Drawn, at: Moment) {
+  packages = Set.of(drawn.packages).keys().map(number => PackageName("p{number}"))
+  scanned = MachineScan { name: web, all_packages: drawn.all_packages, packages, problems: [] }
+  add(edit pages, at, Scanner(drawn.by), scanned, drawn.room * (2 + entry_bytes))
+}
+
+test "the pages give the newest scans, and each scan saves little more than it lists" (
+  scans: List<Drawn>,
+) {
+  var pages: Pages = store.Table()
+  for drawn in scans {
+    before = copy pages
+    add_drawn(edit pages, drawn, on_day(drawn.day))
+    written = pages.all().to_list().filter(((key, page)) => before.get(key) != page)
+    expect written.size <= 1
+    for (_, page) in written {
+      expect page.packages.size <= Set.of(drawn.packages).size + drawn.room
+    }
+  }
+
+  for number in 0..6 {
+    for by in 0..3 {
+      covering = scans.filter(drawn => {
+        drawn.packages.has(Package(number)) or (drawn.all_packages and drawn.by == by)
+      })
+
+      key: FindingKey = (web, "p{number}", Vulnerability("CVE-1"))
+      expect checked_at(pages, key, [Scanner(by)]) == covering.map(drawn => on_day(drawn.day)).max()
+    }
+  }
+}
+
+test "however many nights pass, there's at most a page for each package, and one more" (
+  scans: List<Drawn>,
+) {
+  var pages: Pages = store.Table()
+  for night, drawn in scans + scans + scans { add_drawn(edit pages, drawn, on_day(night)) }
+
+  expect pages.size() <= Set.of(scans.flat_map(drawn => drawn.packages)).size + 1
 }

@@ -1,5 +1,5 @@
 // Matching a scan to the findings that earlier ones left.
-import ./coverage { Coverage }
+import ./coverage
 import ./finding { Finding, Sighting }
 import ./history { Change, Event, Returned, Source }
 import ./matching { after_check, sees, unrated_after }
@@ -65,7 +65,8 @@ pub fn receive(edit state: State, id: Str, scan: Scan, by: Str, now: Moment) -> 
   for done, scanned in scan.machines {
     invariant matching.is_applied(old state, state, scan.at, sender, scan.machines[..done])
 
-    apply(edit state, scan.at, sender, scanned, source, edit tally)
+    room = coverage.max_carried / scan.machines.size
+    apply(edit state, scan.at, sender, scanned, room, source, edit tally)
   }
 
   prove every key: FindingKey {
@@ -93,6 +94,7 @@ fn apply(
   at: Moment,
   sender: Sender,
   scanned: MachineScan,
+  room: Int,
   source: Source,
   edit tally: Tally,
 ) {
@@ -109,25 +111,24 @@ fn apply(
   }
 
   if not state.machines.has(scanned.name) { state.machines.insert(scanned.name, unknown_machine) }
-  var covered = state.coverage.get(scanned.name) else Coverage {}
-  reporters = reporters_for(state, covered, at, sender)
-  covered.add(at, sender.number, scanned)
+  reporters = reporters_for(state, scanned.name, at, sender)
+  coverage.add(edit state.coverage, at, sender.number, scanned, room)
   record_sightings(edit state, at, reporters, scanned, source, edit tally)
-  reopen_skipped(edit state, at, reporters, scanned, covered, source, edit tally)
+  reopen_skipped(edit state, at, reporters, scanned, source, edit tally)
   record_skipped(edit state, at, scanned)
-  end_unrated(edit state, scanned.name, covered)
-  close_unseen(edit state, scanned.name, covered, source, edit tally)
-  state.coverage.put(scanned.name, covered)
+  end_unrated(edit state, scanned.name)
+  close_unseen(edit state, scanned.name, source, edit tally)
   tally.machines += 1
   tally.skipped += scanned.skipped.size
 }
 
 // A late sighting may be older than a scan of all packages whose scanner wasn't recorded. If the
 // receipts show that to be the same scanner, the sighting counts as the unrecorded one's too.
-fn reporters_for(state: State, covered: Coverage, at: Moment, sender: Sender) -> List<Scanner> {
-  claim result == matching.senders_of(state, covered, at, sender)
+fn reporters_for(state: State, machine: MachineName, at: Moment, sender: Sender) -> List<Scanner> {
+  claim result == matching.senders_of(state, machine, at, sender)
 
-  if covered.all_by.get(scanners.unrecorded) is some(scanned_at) and at < scanned_at {
+  if coverage.all_at(state.coverage, machine, scanners.unrecorded) is some(scanned_at)
+      and at < scanned_at {
     receipts = state.reports.all_with_key(it => it.scanned_at, scanned_at).values()
     if receipts.all(receipt => receipt.scanner == sender.id) {
       return [sender.number, scanners.unrecorded]
@@ -215,15 +216,9 @@ fn record_sightings(
 }
 
 // An unknown reopens a finding where a rating would have left it open with its old age.
-fn reopening(
-  state: State,
-  covered: Coverage,
-  at: Moment,
-  reporters: [Scanner],
-  key: FindingKey,
-) -> Finding? {
+fn reopening(state: State, at: Moment, reporters: [Scanner], key: FindingKey) -> Finding? {
   proved require not reporters.is_empty()
-  claim (result is not none) == matching.is_back(state, covered, at, reporters, key)
+  claim (result is not none) == matching.is_back(state, state.coverage, at, reporters, key)
   claim result is none or matching.is_reopened(state.findings.row(key), result, reporters)
 
   known = try state.findings.get(key)
@@ -234,7 +229,7 @@ fn reopening(
   if not keeps_age { return none }
 
   back = known.reopened().reported_by(reporters)
-  checked = covered.checked_at(key.1, back.reporters) else at
+  checked = coverage.checked_at(state.coverage, key, back.reporters) else at
   if checked > max(run?.last_seen else at, at) { none } else { back }
 }
 
@@ -243,7 +238,6 @@ fn reopen_skipped(
   at: Moment,
   reporters: [Scanner],
   scanned: MachineScan,
-  covered: Coverage,
   source: Source,
   edit tally: Tally,
 ) {
@@ -251,7 +245,8 @@ fn reopen_skipped(
   claim history.extends(state.events, (old state).events)
   claim every key: FindingKey {
     (was, now) = ((old state).findings.row(key), state.findings.row(key))
-    if matching.skips(scanned, key) and matching.is_back(old state, covered, at, reporters, key) {
+    if matching.skips(scanned, key)
+        and matching.is_back(old state, state.coverage, at, reporters, key) {
       matching.is_reopened(was, now, reporters)
     } else {
       now == was
@@ -263,7 +258,7 @@ fn reopen_skipped(
       (was, now) = ((old state).findings.row(other), state.findings.row(other))
       if other.0 == scanned.name
           and scanned.skipped[..done].has((other.1, other.2))
-          and matching.is_back(old state, covered, at, reporters, other) {
+          and matching.is_back(old state, state.coverage, at, reporters, other) {
         matching.is_reopened(was, now, reporters)
       } else {
         now == was
@@ -271,7 +266,7 @@ fn reopen_skipped(
     }
 
     key: FindingKey = (scanned.name, package, vulnerability)
-    back = reopening(state, covered, at, reporters, key) else continue
+    back = reopening(state, at, reporters, key) else continue
     tally.returned += 1
     change = Change.returned(Returned { kept_age: true })
     history.add(edit state.events, finding_id(key), Event { at, source, change })
@@ -295,17 +290,19 @@ fn record_skipped(edit state: State, at: Moment, scanned: MachineScan) {
   }
 }
 
-// A run of unrated sightings ends with a later scan that covers the flaw's finding.
-fn end_unrated(edit state: State, machine: MachineName, covered: Coverage) {
+// A run of unrated sightings ends with a later scan that covers the flaw's finding. One without a
+// finding has no age to keep, and there may be too many of those for a report to save them all.
+fn end_unrated(edit state: State, machine: MachineName) {
   claim every key: FindingKey { state.unrated_at(key) == (old state).unrated_at(key) }
   claim every key: FindingKey {
     key.0 == machine or state.unrated.row(key) == (old state).unrated.row(key)
   }
 
   for key in state.unrated.all_with_key(it => it.listed_on, machine).keys() {
+    found = state.findings.get(key) else continue
     run = state.unrated.get(key) else panic("an index has only stored rows")
-    reporters = state.findings.get(key)?.reporters else []
-    if covered.checked_at(key.1, reporters) is some(at) and at > run.last_seen {
+    if coverage.checked_at(state.coverage, key, found.reporters) is some(at)
+        and at > run.last_seen {
       state.unrated.put(key, Unrated { ..run, ended_at: at })
     }
   }
@@ -313,20 +310,14 @@ fn end_unrated(edit state: State, machine: MachineName, covered: Coverage) {
 
 // This goes by the machine's newest scans, and not just this one. So what a late report opened is
 // closed again if a newer scan covers it and didn't see it.
-fn close_unseen(
-  edit state: State,
-  machine: MachineName,
-  covered: Coverage,
-  source: Source,
-  edit tally: Tally,
-) {
+fn close_unseen(edit state: State, machine: MachineName, source: Source, edit tally: Tally) {
   claim identical(state.coverage, (old state).coverage)
   claim history.extends(state.events, (old state).events)
   claim every key: FindingKey {
     before = (old state).findings.row(key)
     state.findings.row(key)
       == if key.0 == machine {
-        after_check(before, covered, key.1, state.unrated_at(key))
+        after_check(before, state.coverage, key, state.unrated_at(key))
       } else {
         before
       }
@@ -338,15 +329,14 @@ fn close_unseen(
       before = (old state).findings.row(other)
       state.findings.row(other)
         == if open_keys[..done].has(other) {
-          after_check(before, covered, other.1, state.unrated_at(other))
+          after_check(before, state.coverage, other, state.unrated_at(other))
         } else {
           before
         }
     }
 
-    (_, package, _) = key
     known = state.findings.get(key) else panic("an index has only stored rows")
-    at = covered.checked_at(package, known.reporters)
+    at = coverage.checked_at(state.coverage, key, known.reporters)
       else panic("a scan covers every place where it sees a flaw")
     checked = known.checked(at)
     if checked.is_open() { continue }

@@ -9,6 +9,7 @@ import server/http
 import server/saved_state
 import ./access
 import ./asking
+import ./coverage
 import ./deciding
 import ./exception_requests
 import ./exceptions
@@ -36,8 +37,10 @@ fn add_routes(edit router: http.Router<Text>) {
 }
 
 // A report may write 64 MiB of findings and history. It also writes their scanners' numbers and its
-// lists of packages, which together are smaller than its body.
-const store_options = saved_state.Options { max_change_bytes: (64 << 20) + reports.max_body }
+// lists of packages, which together are smaller than its body, and some of earlier scans' packages.
+const store_options = saved_state.Options {
+  max_change_bytes: (64 << 20) + reports.max_body + coverage.max_carried,
+}
 
 fn main() {
   system.private_file_modes()  // so that this machine's other users can't read what it saves

@@ -1,8 +1,8 @@
 // What a report has to do to the stored findings, for intake.stet's claims. None of this runs, and
 // it doesn't call the code that it judges.
-import ./coverage { Coverage }
+import ./coverage { Pages }
 import ./finding { Finding, Sighting }
-import ./names { PackageName }
+import ./names { MachineName }
 import ./risk { Period }
 import ./scan { MachineScan, Scan }
 import ./scanners { Scanner, Sender }
@@ -54,7 +54,7 @@ pub spec fn is_applied(
 pub spec fn is_untouched(before: State, after: State, key: FindingKey) -> Bool {
   after.findings.row(key) == before.findings.row(key)
     and after.unrated.row(key) == before.unrated.row(key)
-    and identical(after.coverage.row(key.0), before.coverage.row(key.0))
+    and coverage.is_same_for(key.0, after.coverage, before.coverage)
 }
 
 pub spec fn is_applied_to(
@@ -66,16 +66,16 @@ pub spec fn is_applied_to(
   key: FindingKey,
 ) -> Bool {
   (was, now) = (before.findings.row(key), after.findings.row(key))
-  (earlier, covered) = (before.coverage_of(key.0), after.coverage_of(key.0))
+  (earlier, covered) = (before.coverage, after.coverage)
   unrated_at = after.unrated_at(key)
-  senders = senders_of(before, earlier, at, sender)
-  covered.follows(earlier, at, sender.number, scanned)
+  senders = senders_of(before, key.0, at, sender)
+  coverage.follows(covered, earlier, at, sender.number, scanned)
     and unrated_at == unrated_after(before.unrated_at(key), at, scanned, key)
     and (sees(scanned, key)
       or if skips(scanned, key) and is_back(before, covered, at, senders, key) {
         is_reopened(was, now, senders)
       } else {
-        now == after_check(was, covered, key.1, unrated_at)
+        now == after_check(was, covered, key, unrated_at)
       })
     and every problem in scanned.problems {
       if problem.package == key.1 and problem.vulnerability == key.2 {
@@ -92,7 +92,7 @@ pub spec fn is_applied_to(
           and found.closed_at == closing_after_sighting(
             was,
             at,
-            if_after(covered.checked_at(key.1, found.reporters), unrated_at),
+            if_after(coverage.checked_at(covered, key, found.reporters), unrated_at),
           )
       }
     }
@@ -102,7 +102,7 @@ pub spec fn is_applied_to(
 // covers it, now that `senders` have reported it, is later than the last to list it.
 pub spec fn is_back(
   before: State,
-  covered: Coverage,
+  covered: Pages,
   at: Moment,
   senders: [Scanner],
   key: FindingKey,
@@ -113,10 +113,10 @@ pub spec fn is_back(
     and known.closed_at is some(closed)
     and closed <= at
     and (at - closed <= period or fills_gap(before.unrated.row(key), closed, at, period))
-    and (covered.packages.get(key.1) is not some(checked) or checked <= last_listed)
+    and (coverage.listed_at(covered, key.0, key.1) is not some(checked) or checked <= last_listed)
     and every scanner: Scanner {
       if (known.reporters.has(scanner) or senders.has(scanner))
-          and covered.all_by.get(scanner) is some(checked) {
+          and coverage.all_at(covered, key.0, scanner) is some(checked) {
         checked <= last_listed
       }
     }
@@ -133,12 +133,12 @@ pub spec fn is_reopened(was: Finding?, now: Finding?, senders: [Scanner]) -> Boo
 // An open finding closes as of the newest scan that covers it, if that's after its last sighting.
 pub spec fn after_check(
   row: Finding?,
-  covered: Coverage,
-  package: PackageName,
+  covered: Pages,
+  key: FindingKey,
   unrated_at: Moment?,
 ) -> Finding? {
   known = row else return row
-  at = if_after(covered.checked_at(package, known.reporters), unrated_at) else return row
+  at = if_after(coverage.checked_at(covered, key, known.reporters), unrated_at) else return row
   if known.closed_at is none and at > known.last_seen {
     Finding { ..known, closed_at: at }
   } else {
@@ -176,8 +176,13 @@ pub spec fn follows_sighting(
 
 // A sighting is its sender's. If it's older than the machine's unrecorded scan, and nobody else
 // sent a report of that instant, it's that scan's scanner's too.
-pub spec fn senders_of(state: State, covered: Coverage, at: Moment, sender: Sender) -> [Scanner] {
-  is_unrecorded = covered.all_by.get(scanners.unrecorded) is some(scanned_at)
+pub spec fn senders_of(
+  state: State,
+  machine: MachineName,
+  at: Moment,
+  sender: Sender,
+) -> [Scanner] {
+  is_unrecorded = coverage.all_at(state.coverage, machine, scanners.unrecorded) is some(scanned_at)
     and at < scanned_at
     and every id: Text {
       if state.reports.row(id) is some(receipt) and receipt.scanned_at == scanned_at {
@@ -298,16 +303,16 @@ pub proof fn applied_report_closes_rightly(
   known = was else return
   scanned = scan.machines.first_where(machine => machine.name == key.0) else return
   prove is_applied_to(before, after, scan.at, sender, scanned, key)
-  (earlier, covered) = (before.coverage_of(key.0), after.coverage_of(key.0))
+  (earlier, covered) = (before.coverage, after.coverage)
   found = now else return
-  covered.moves_only_for_what_it_covers(
-    earlier, scan.at, sender.number, scanned, key.1, known.reporters,
+  coverage.moves_only_for_what_it_covers(
+    covered, earlier, scan.at, sender.number, scanned, key, known.reporters,
   )
 
   if sees(scanned, key) and every other in found.reporters { known.reporters.has(other) } {
     prove every at: Moment {
-      if covered.covers_at(key.1, found.reporters, at) {
-        covered.covers_at(key.1, known.reporters, at)
+      if coverage.covers_at(covered, key, found.reporters, at) {
+        coverage.covers_at(covered, key, known.reporters, at)
       }
     }
   }
@@ -335,7 +340,7 @@ pub spec fn is_open_while_listed(
   known = before.findings.row(key)
   reporters = (known?.reporters else []) + [scanner, scanners.unrecorded]
   is_overruled = closed > scan.at or any later: Moment {
-    later > scan.at and before.coverage_of(key.0).covers_at(key.1, reporters, later)
+    later > scan.at and coverage.covers_at(before.coverage, key, reporters, later)
   }
 
   period = risk.day * before.policy.return_days

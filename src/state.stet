@@ -6,7 +6,7 @@ import sha256
 import server/saved_state { Tx }
 import server/store
 import ./access { KeyRole }
-import ./coverage { Coverage }
+import ./coverage
 import ./exception_request { Decision, ExceptionRequest, Held }
 import ./finding { Finding }
 import ./history
@@ -88,7 +88,7 @@ pub type State {
   pub keys: store.Table<Text, AccessKey, store.InMemory, KeyIndexes> = store.Table(),
   pub machines: store.Table<MachineName, Machine> = store.Table(),
   pub scanners: scanners.Numbers = store.Table(),
-  pub coverage: store.Table<MachineName, Coverage> = store.Table(),
+  pub coverage: coverage.Pages = store.Table(),
   pub findings: store.Table<FindingKey, Finding, store.InMemory, FindingIndexes> = store.Table(),
   pub exceptions: store.Table<FindingKey, Exception> = store.Table(),
   pub events: history.Events = store.Table(),
@@ -100,7 +100,7 @@ pub type State {
   pub unrated: store.Table<FindingKey, Unrated, store.InMemory, UnratedIndexes> = store.Table(),
 }
 
-pub State is store.Tables
+pub State is store.Tables { coverage as store.key_version(2, by: coverage.first_page) }
 
 pub const database = saved_state.Database<State>.new()
 
@@ -130,16 +130,12 @@ pub fn State.standing(
   standing.of(found, machine.exposure, @exceptions.get(key), @policy, now)
 }
 
-pub spec fn State.coverage_of(self, machine: MachineName) -> Coverage {
-  @coverage.row(machine) else Coverage {}
-}
-
 // No finding is open after a scan that covers it, and is later than any that saw it.
 pub spec fn State.is_settled(self) -> Bool {
   every key: FindingKey {
     if @findings.row(key) is some(found)
         and found.closed_at is none
-        and @coverage_of(key.0).checked_at(key.1, found.reporters) is some(checked) {
+        and coverage.checked_at(@coverage, key, found.reporters) is some(checked) {
       checked <= found.last_seen or (@unrated_at(key) is some(seen) and checked <= seen)
     }
   }
@@ -173,7 +169,7 @@ pub State is saved_state.Stored {
       keys,
       machines,
       scanners: numbers,
-      coverage,
+      coverage: pages,
       findings,
       exceptions,
       events,
@@ -199,7 +195,7 @@ pub State is saved_state.Stored {
     is_new_report =
       access.allows(tx.role, :submit_reports) and reports.size() > before.reports.size()
     by_report = findings.all_changes(before.findings, (_, _, _) => is_new_report)
-      and coverage.all_changes(before.coverage, (_, _, _) => is_new_report)
+      and pages.all_changes(before.coverage, (_, _, _) => is_new_report)
       and runs.all_changes(before.unrated, (_, _, _) => is_new_report)
     tx.guard_rule("only a scanner's new report changes findings", by_report)
 
@@ -207,14 +203,11 @@ pub State is saved_state.Stored {
     tx.guard_rule("a scanner is numbered by a new report, for good", numbered)
 
     // A Finding's own type says that it closed after its last sighting.
-    closed_by_scan = findings.all_changes(before.findings, ((machine, package, _), was, now) => {
+    closed_by_scan = findings.all_changes(before.findings, (key, was, now) => {
       found = now else return false
       found.closed_at is none
         or found.closed_at == was?.closed_at
-        or coverage.read(
-          machine,
-          covered => covered.checked_at(package, found.reporters) == found.closed_at,
-        ) == true
+        or coverage.checked_at(pages, key, found.reporters) == found.closed_at
     })
 
     kept_closing = tx.keeps_rule("a finding ends only by a later scan of its place", closed_by_scan)
