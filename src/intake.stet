@@ -85,6 +85,12 @@ pub fn receive(edit state: State, id: Str, scan: Scan, by: Str, now: Moment) -> 
     matching.applied_report_closes_rightly(old state, state, scan, sender, key)
   }
 
+  prove every key: FindingKey {
+    matching.is_open_while_listed(old state, state.findings.row(key), scan, sender.number, key)
+  } by {
+    matching.applied_report_leaves_listed_open(old state, state, scan, sender, key)
+  }
+
   state.reports.put(id, Receipt { scanner: by, scanned_at: scan.at, received_at: now, tally })
   true
 }
@@ -114,10 +120,71 @@ fn apply(
   reporters = reporters_for(state, scanned.name, at, sender)
   coverage.add(edit state.coverage, at, sender.number, scanned, room)
   record_sightings(edit state, at, reporters, scanned, source, edit tally)
+  spec sighted_state = state
   reopen_skipped(edit state, at, reporters, scanned, source, edit tally)
+  prove every key: FindingKey {
+    if sees(scanned, key) {
+      not matching.is_back(sighted_state, state.coverage, at, reporters, key)
+    }
+  }
+
+  prove every key: FindingKey {
+    if sees(scanned, key) { state.findings.row(key) == sighted_state.findings.row(key) }
+  }
+
+  prove every key: FindingKey {
+    if not sees(scanned, key) {
+      matching.is_back(sighted_state, state.coverage, at, reporters, key)
+        == matching.is_back(old state, state.coverage, at, reporters, key)
+    }
+  }
+
   record_skipped(edit state, at, scanned)
   end_unrated(edit state, scanned.name)
+  prove every key: FindingKey {
+    if matching.skips(scanned, key)
+        and not sees(scanned, key)
+        and matching.is_back(old state, state.coverage, at, reporters, key) {
+      now = state.findings.row(key)
+      after_check(now, state.coverage, key, state.unrated_at(key)) == now
+    }
+  } by {
+    matching.reopened_stays_open(
+      old state,
+      state.coverage,
+      at,
+      reporters,
+      key,
+      state.findings.row(key),
+    )
+  }
+
   close_unseen(edit state, scanned.name, source, edit tally)
+  prove every problem in scanned.problems {
+    key: FindingKey = (scanned.name, problem.package, problem.vulnerability)
+    state.findings.row(key) is some(found)
+      and matching.follows_sighting(
+        (old state).findings.row(key),
+        found,
+        (old state).unrated.row(key),
+        at,
+        problem.sighting,
+        risk.day * state.policy.return_days,
+      )
+  } by {
+    key: FindingKey = (scanned.name, problem.package, problem.vulnerability)
+    prove sees(scanned, key)
+    matching.closing_keeps_sighting(
+      (old state).findings.row(key),
+      sighted_state.findings.row(key),
+      state.findings.row(key),
+      (old state).unrated.row(key),
+      at,
+      problem.sighting,
+      risk.day * state.policy.return_days,
+    )
+  }
+
   tally.machines += 1
   tally.skipped += scanned.skipped.size
 }

@@ -92,7 +92,7 @@ pub spec fn is_applied_to(
           and found.closed_at == closing_after_sighting(
             was,
             at,
-            if_after(coverage.checked_at(covered, key, found.reporters), unrated_at),
+            if_after(coverage.last_checked(covered, key, found.reporters), unrated_at),
           )
       }
     }
@@ -107,16 +107,17 @@ pub spec fn is_back(
   senders: [Scanner],
   key: FindingKey,
 ) -> Bool {
+  opaque
   period = risk.day * before.policy.return_days
   last_listed = max(before.unrated_at(key) else at, at)
   before.findings.row(key) is some(known)
     and known.closed_at is some(closed)
     and closed <= at
     and (at - closed <= period or fills_gap(before.unrated.row(key), closed, at, period))
-    and (coverage.listed_at(covered, key.0, key.1) is not some(checked) or checked <= last_listed)
+    and (coverage.last_listed(covered, key.0, key.1) is not some(checked) or checked <= last_listed)
     and every scanner: Scanner {
       if (known.reporters.has(scanner) or senders.has(scanner))
-          and coverage.all_at(covered, key.0, scanner) is some(checked) {
+          and coverage.last_all(covered, key.0, scanner) is some(checked) {
         checked <= last_listed
       }
     }
@@ -124,10 +125,27 @@ pub spec fn is_back(
 
 // It keeps its age, severity, fix and last rated sighting.
 pub spec fn is_reopened(was: Finding?, now: Finding?, senders: [Scanner]) -> Bool {
+  opaque
   (some(known), some(found)) = (was, now) else return false
   found == Finding { ..known, closed_at: none, returns: found.returns, reporters: found.reporters }
     and found.returns == known.returns + 1
     and has_reporters(was, found, senders)
+}
+
+pub proof fn reopened_stays_open(
+  before: State,
+  covered: Pages,
+  at: Moment,
+  senders: [Scanner],
+  key: FindingKey,
+  now: Finding?,
+) {
+  require not senders.is_empty() and is_back(before, covered, at, senders, key)
+  require is_reopened(before.findings.row(key), now, senders)
+  claim after_check(now, covered, key, max(before.unrated_at(key) else at, at)) == now
+
+  found = now else return
+  prove found.reporters.has(senders[0])
 }
 
 // An open finding closes as of the newest scan that covers it, if that's after its last sighting.
@@ -138,7 +156,7 @@ pub spec fn after_check(
   unrated_at: Moment?,
 ) -> Finding? {
   known = row else return row
-  at = if_after(coverage.checked_at(covered, key, known.reporters), unrated_at) else return row
+  at = if_after(coverage.last_checked(covered, key, known.reporters), unrated_at) else return row
   if known.closed_at is none and at > known.last_seen {
     Finding { ..known, closed_at: at }
   } else {
@@ -160,6 +178,7 @@ pub spec fn follows_sighting(
   seen: Sighting,
   period: Period,
 ) -> Bool {
+  opaque
   known = was
     else return found == Finding {
       latest: seen,
@@ -174,6 +193,25 @@ pub spec fn follows_sighting(
     and found.remembers(known, at, period)
 }
 
+pub proof fn closing_keeps_sighting(
+  was: Finding?,
+  sighted: Finding?,
+  now: Finding?,
+  run: Unrated?,
+  at: Moment,
+  seen: Sighting,
+  period: Period,
+) {
+  claim if sighted is some(open)
+      and now is some(found)
+      and at <= open.last_seen
+      and open.last_seen == found.last_seen
+      and found == Finding { ..open, closed_at: found.closed_at }
+      and follows_sighting(was, open, run, at, seen, period) {
+    follows_sighting(was, found, run, at, seen, period)
+  }
+}
+
 // A sighting is its sender's. If it's older than the machine's unrecorded scan, and nobody else
 // sent a report of that instant, it's that scan's scanner's too.
 pub spec fn senders_of(
@@ -182,7 +220,8 @@ pub spec fn senders_of(
   at: Moment,
   sender: Sender,
 ) -> [Scanner] {
-  is_unrecorded = coverage.all_at(state.coverage, machine, scanners.unrecorded) is some(scanned_at)
+  is_unrecorded = coverage.last_all(state.coverage, machine, scanners.unrecorded)
+      is some(scanned_at)
     and at < scanned_at
     and every id: Text {
       if state.reports.row(id) is some(receipt) and receipt.scanned_at == scanned_at {
@@ -279,7 +318,9 @@ pub spec fn survives_stranger(
 ) -> Bool {
   known = was else return true
   is_left_out = every scanned in scan.machines {
-    not sees(scanned, key) and not (scanned.name == key.0 and scanned.packages.has(key.1))
+    not sees(scanned, key)
+      and not skips(scanned, key)
+      and not (scanned.name == key.0 and scanned.packages.has(key.1))
   }
 
   if is_left_out and not known.reporters.is_empty() and not known.reporters.has(scanner) {
@@ -350,5 +391,44 @@ pub spec fn is_open_while_listed(
 
   is_overruled or every scanned in scan.machines {
     not sees(scanned, key) and (is_too_late or not skips(scanned, key))
+  }
+}
+
+pub proof fn applied_report_leaves_listed_open(
+  before: State,
+  after: State,
+  scan: Scan,
+  sender: Sender,
+  key: FindingKey,
+) {
+  require is_applied(before, after, scan.at, sender, scan.machines)
+  claim is_open_while_listed(before, after.findings.row(key), scan, sender.number, key)
+
+  scanned = scan.machines.first_where(machine => machine.name == key.0) else return
+  prove is_applied_to(before, after, scan.at, sender, scanned, key)
+  prove every other in scan.machines { other.name != key.0 or other == scanned }
+  found = after.findings.row(key) else return
+  closed = found.closed_at else return
+  reporters = (before.findings.row(key)?.reporters else []) + [sender.number, scanners.unrecorded]
+  senders = senders_of(before, key.0, scan.at, sender)
+  prove every later: Moment {
+    if later > scan.at and coverage.last_listed(after.coverage, key.0, key.1) == later {
+      coverage.covers_at(before.coverage, key, reporters, later)
+    }
+  }
+
+  prove every other: Scanner {
+    if coverage.last_all(after.coverage, key.0, other) is some(later)
+        and later > scan.at
+        and reporters.has(other) {
+      coverage.covers_at(before.coverage, key, reporters, later)
+    }
+  }
+
+  if not sees(scanned, key) and skips(scanned, key) and closed <= scan.at {
+    prove not is_back(before, after.coverage, scan.at, senders, key)
+    prove before.findings.row(key) == found
+    prove every other in senders { reporters.has(other) }
+    prove every other in found.reporters { reporters.has(other) }
   }
 }

@@ -135,7 +135,7 @@ pub spec fn State.is_settled(self) -> Bool {
   every key: FindingKey {
     if @findings.row(key) is some(found)
         and found.closed_at is none
-        and coverage.checked_at(@coverage, key, found.reporters) is some(checked) {
+        and coverage.last_checked(@coverage, key, found.reporters) is some(checked) {
       checked <= found.last_seen or (@unrated_at(key) is some(seen) and checked <= seen)
     }
   }
