@@ -1,6 +1,8 @@
-import server/scenarios
+import tasks
+import time
+import server/scenarios { move_clock }
 import ./request_scenes { ask_as, findings_and_histories, path_of, refusal, with_fleet }
-import ./scenes { admin, days_ago, except_until, now, submit }
+import ./scenes { admin, days_ago, except_until, now, signed_in, submit }
 
 test "a request holds its owner's matching findings, and changes none of them" with scenarios {
   with_fleet(cast => {
@@ -65,5 +67,29 @@ test "only an owner may ask, about findings of their own, for an allowed time" w
     }
 
     for client in [cast.val, cast.scanner, admin()] { expect ask_as(client).status() == 403 }
+  })
+}
+
+test "an owner's 501st request in 24 hours is refused, whichever keys race to make it"
+    with scenarios {
+  set_time_limit(120s)
+  with_fleet(cast => {
+    first_at = time.parse(cast.ann.get(path_of(ask_as(cast.ann))).text_at("requested_at"))
+      else panic("it's a time")
+    move_clock(1h)
+    for _ in 0..498 { expect ask_as(cast.ann).status() == 201 }
+    keys = [cast.ann, signed_in("ann", "owner"), signed_in("ann", "owner")]
+    expect tasks.map_index(3, i => ask_as(keys[i]).status()).sorted() == [201, 429, 429]
+
+    expect refusal(ask_as(cast.ann)) == "429 too_many_requests"
+    expect refusal(ask_as(cast.ann, `"package":"curl"`)) == "409 no_findings"
+    expect refusal(ask_as(cast.ann, lasts: 0s)) == "400 bad_expiry"
+    expect ask_as(cast.bo).status() == 201
+
+    // The first request makes room for one more, since those that were refused don't count.
+    move_clock(first_at + 24h - 1s - now())
+    expect ask_as(cast.ann).status() == 429
+    move_clock(1s)
+    expect ask_as(cast.ann).status() == 201 and ask_as(cast.ann).status() == 429
   })
 }
