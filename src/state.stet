@@ -11,6 +11,7 @@ import ./exception_request { Decision, ExceptionRequest, Held }
 import ./finding { Finding }
 import ./history
 import ./names { MachineName, Name, PackageName, Vulnerability }
+import ./quota
 import ./risk { Exposure, Policy }
 import ./scanners
 import ./standing { Exception, Reason, Standing }
@@ -54,6 +55,14 @@ pub UnratedIndexes is store.Indexes<FindingKey, Unrated> {
   }
 }
 
+pub data RequestIndexes { made: store.Index<(Name, Moment)> }
+
+pub RequestIndexes is store.Indexes<Text, ExceptionRequest> {
+  fn add_keys(edit self, _id: Text, asked: ExceptionRequest) {
+    @made.add((asked.terms.owner, asked.terms.requested_at))
+  }
+}
+
 // A request's id, and the key of one of its findings.
 pub type HeldKey = (Text, MachineName, PackageName, Vulnerability)
 
@@ -93,8 +102,10 @@ pub type State {
   pub exceptions: store.Table<FindingKey, Exception> = store.Table(),
   pub events: history.Events = store.Table(),
   pub reports: store.Table<Text, Receipt, store.InMemory, ReceiptIndexes> = store.Table(),
-  pub requests: store.Table<Text, ExceptionRequest> = store.Table(),  // Ids go up with time.
-  pub held: store.Table<HeldKey, Held> = store.Table(),               // Each request's findings.
+
+  // Requests' ids go up with time. `held` has each one's findings.
+  pub requests: store.Table<Text, ExceptionRequest, store.InMemory, RequestIndexes> = store.Table(),
+  pub held: store.Table<HeldKey, Held> = store.Table(),
 
   // Most of these flaws have no finding, but a late report may yet open one.
   pub unrated: store.Table<FindingKey, Unrated, store.InMemory, UnratedIndexes> = store.Table(),
@@ -247,6 +258,13 @@ pub State is saved_state.Stored {
     })
 
     tx.guard_rule("only its owner makes a request, and its terms never change", by_asker)
+
+    within_quota = requests.all_changes(before.requests, (_, was, now) => {
+      (none, some(asked)) = (was, now) else return true
+      quota.used_by(after, asked.terms.owner, asked.terms.requested_at).is_allowed()
+    })
+
+    tx.guard_rule("no owner's requests pass the limits for 24 hours", within_quota)
 
     in_turn = requests.all_changes(before.requests, (_, was, now) => {
       (some(known), some(asked)) = (was, now) else return true

@@ -198,6 +198,18 @@ test "only its owner makes a request, and its terms never change" {
   expect allowed(with_request(), state => state.requests.remove("r1")).is_empty()
 }
 
+test "no owner's requests pass the limits for 24 hours" {
+  (earlier, is_allowed) = each(
+    (terms, false),
+    (Terms { ..terms, owner: "bo" }, true),
+    (Terms { ..terms, requested_at: on_day(98) }, true),
+  )
+
+  var busy = with_finding()
+  for number in 0..500 { add_request(edit busy, "old-{number}", earlier) }
+  expect allowed(busy, state => add_request(edit state, "r1")).has(:owner) == is_allowed
+}
+
 test "a request's findings and their risks are set when it's made" {
   other: FindingKey = (web, "ssl", Vulnerability("CVE-2"))
   worse = Held { asked: risk.Risk { severity: :critical, exposure: :internet } }
