@@ -19,6 +19,7 @@
 13. A flaw that no scan has rated never becomes a finding.
 14. A report that an earlier release accepted keeps its id, and is still a repeat if it's sent again.
 15. A finding is never closed while the newest scan that covers it lists its flaw, unless the flaw came back unrated after the return period. One that an earlier release left closed may wait for its next scan.
+16. In any 24 hours, no owner makes over 500 requests, or requests that hold over 400,000 findings in all, whichever keys they use. None counts against another owner.
 
 ## Other rules
 - **A scan covers** each package that it lists, whoever sent it, so of two scanners that disagree about a package that both list, the newer scan wins. With `all_packages` it also covers the findings that its scanner has reported, in any report received so far, even a late one or one from before a closing.
@@ -44,7 +45,8 @@
 - **An exception** is granted only for an open finding. It doesn't apply while the severity or exposure is worse than when it was granted. It lasts through a closing and a return, and after its approver's key is revoked.
 - **A grant** may name a `severity`, an `exposure` or both, as the worst that the approver accepts. If the finding is now worse in either, it gets 409 `risk_changed`, after any other refusal, and nothing changes. Otherwise it covers the finding's risk at that moment, even if it named a worse one. Any other value gets 400, and so does `null`.
 - **A request for exceptions** belongs to its owner's name, whichever key made it. With both a `package` and a `vulnerability`, it holds the findings that match both, including those that are already excepted. A `null` for either, for `machines` or for an approval's `expires_at` gets 400, since it would ask for or grant more than was meant.
-- **A request's refusals** come in this order. Asking: 403, 400 for the body, `bad_expiry`, 404, and then `no_findings` or 413. Deciding: 403, 400 for the body, 404, 409, and then `bad_expiry`.
+- **A request's refusals** come in this order. Asking: 403, 400 for the body, `bad_expiry`, 404, `no_findings` or 413, and then 429. Deciding: 403, 400 for the body, 404, 409, and then `bad_expiry`.
+- **An owner's limits** count the requests from before they were brought in, and the findings on machines that have since changed owner.
 - **A decision's** `action` is `approve`, `reject`, `withdraw` or `revoke`, and its `by` has the role, as in `approver:val`. An approval stands even if it grants nothing.
 - **Revoking a request** also removes its exceptions that have expired, or whose findings have closed or changed owner. Its `outcomes` stay as they were at approval.
 - **A machine's new owner** sees the reason and the request's id in its findings' exceptions and histories, but can't read the request. In a history, the id is the `request` of the grant's `change`, and a direct grant leaves it out.

@@ -9,6 +9,7 @@ import ./exception_requests
 import ./exceptions
 import ./findings
 import ./names { MachineName, Name, PackageName, Vulnerability }
+import ./quota
 import ./standing { Reason }
 import ./state { database, FindingKey, State, held_key }
 
@@ -86,6 +87,7 @@ fn record(edit state: State, viewer: Viewer, id: Str, terms: Terms, named: Machi
     fail error.conflict("no open finding matches", code: "no_findings")
   }
 
+  quota.check_room(state, terms.owner, terms.requested_at, keys.size)
   state.requests.insert(id, ExceptionRequest { terms })
   for done, key in keys {
     invariant every other: FindingKey {

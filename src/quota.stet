@@ -1,5 +1,6 @@
 // How much one owner may ask for in 24 hours. Requests are never deleted, so a script that retried
 // without a limit could fill the memory, and stop all reports.
+import error
 import ./names { Name }
 import ./state { State }
 
@@ -10,6 +11,19 @@ const window = 24h
 pub data Usage { requests: Int, findings: Int }
 
 pub fn Usage.is_allowed(self) -> Bool { @requests <= max_requests and @findings <= max_findings }
+
+// Fails unless the owner may make one more request, which holds this many findings.
+pub fn check_room(state: State, owner: Name, now: Moment, findings: Int) {
+  used = used_by(state, owner, now)
+  with_it = Usage { requests: used.requests + 1, findings: used.findings + findings }
+  if not with_it.is_allowed() {
+    fail error.new(
+      429,
+      "in 24 hours, an owner may make {max_requests} requests, which hold {max_findings} findings",
+      code: "too_many_requests",
+    )
+  }
+}
 
 // Each request counts all that it held, whatever has become of it or of their machines.
 pub fn used_by(state: State, owner: Name, now: Moment) -> Usage {
@@ -26,5 +40,5 @@ fn recent_requests(state: State, owner: Name, now: Moment) -> List<Text> {
         and asked.terms.requested_at > now - 24h)
   }
 
-  state.requests.all_by(it => it.made).under(owner).after((owner, now - window)).keys()
+  state.requests.all_by(it => it.made).after((owner, now - window)).through(owner).keys()
 }
