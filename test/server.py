@@ -59,3 +59,13 @@ def report(scanner, days_ago, machines, packages, all_packages=False):
     """Reports the same packages on each machine, and returns the receipt's counts."""
     scanned = [{"name": name, "all_packages": all_packages, "packages": packages} for name in machines]
     return call(201, scanner, "POST", "/reports", {"scanned_at": in_days(-days_ago), "machines": scanned})["counts"]
+
+
+def overdue_updates(reader, query):
+    """Yields each update in the overdue list, following `next` from page to page."""
+    position = 0
+    while position is not None:
+        page = call(200, reader, "GET", f"/overdue?{query}&from={position}")
+        assert page["updates"], "a page has no updates"
+        yield from page["updates"]
+        position = page["next"]
