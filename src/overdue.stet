@@ -4,13 +4,19 @@ import server/http { Request, SignedIn }
 import server/verbs { Verbs }
 import ./access { Viewer }
 import ./findings { FindingView }
-import ./names { MachineName, Name }
+import ./names { MachineName, Name, PackageName }
 import ./state { database, FindingKey, Machine, State }
 import ./updates { Counts, Group, Overdue, Plan, Update }
 
 const max_listed = 50
+const max_machines_on_page = 250_000
 
-pub fn add_routes(edit router: http.Router<Text>) { router.read("GET /overdue", list) }
+// One update may name a million machines, and there may be a million updates to rank.
+const large = http.Options { cpu: 30s, memory: 2 << 30, time_limit: 2m }
+
+pub fn add_routes(edit router: http.Router<Text>) {
+  router.with(large, group => group.read("GET /overdue", list))
+}
 
 data Target { update_to: Text, machines: List<MachineName> }
 
@@ -40,20 +46,32 @@ data Wanted is http.Query { owner: Name?, from: Size = 0, limit: UpdateCount = 5
 fn list(caller: SignedIn<Text>, request: Request, wanted: Wanted) -> OverdueList {
   now = Clock.now()
   database.read(request, state => {
-    plan = plan_for(state, access.viewer_for(caller), wanted.owner, now)
-    ranked = plan.ranked_updates()
-    remaining = ranked[min(wanted.from, ranked.size)..]
+    viewer = access.viewer_for(caller)
+    (packages, next) = page_of(plan_for(state, viewer, wanted.owner, now, []), wanted)
+    plan = plan_for(state, viewer, wanted.owner, now, packages)
     OverdueList {
       as_of: now,
       overdue: plan.all,
-      updates: remaining.first_items(wanted.limit).map(update => update_view(state, update, now)),
-      next: if remaining.size > wanted.limit { some(wanted.from + wanted.limit) } else { none },
+      updates: packages.map(package => {
+        update = plan.updates.get(package) else panic("both plans have the same findings")
+        update_view(state, update, now)
+      }),
+      next,
       without_fix: UnfixableView {
         counts: plan.without_fix.counts,
         findings: listed(state, plan.without_fix, now),
       },
     }
   })
+}
+
+// The packages whose updates are on the page, in order, and where the next page starts.
+fn page_of(plan: Plan, wanted: Wanted) -> (List<PackageName>, Int?) {
+  ranked = plan.ranked()
+  remaining = ranked[min(wanted.from, ranked.size)..]
+  size = updates.page_size(remaining, wanted.limit, max_machines_on_page)
+  next = if size < remaining.size { some(wanted.from + size) } else { none }
+  (remaining[..size].map(entry => entry.key), next)
 }
 
 // The finding is overdue, and is on a machine that the viewer may see and has asked about.
@@ -85,15 +103,22 @@ spec fn is_as_stored(state: State, now: Moment, late: Overdue) -> Bool {
     and late.deadline == state.standing(late.key, found, machine, now).deadline
 }
 
-fn plan_for(state: State, viewer: Viewer, owner: Name?, now: Moment) -> Plan {
+fn plan_for(
+  state: State,
+  viewer: Viewer,
+  owner: Name?,
+  now: Moment,
+  detailed: [PackageName],
+) -> Plan {
   claim result.max_listed == max_listed
+  claim every package: PackageName { result.detailed.has(package) == detailed.has(package) }
   claim every key: FindingKey {
     result.times_added(key) == if belongs_in_list(state, viewer, owner, now, key) { 1 } else { 0 }
   }
 
   claim every late in result.added { is_as_stored(state, now, late) }
 
-  var plan = Plan(max_listed)
+  var plan = Plan(max_listed, detailed)
   for row in state.machines.all() {
     invariant every key: FindingKey {
       plan.times_added(key)

@@ -141,29 +141,64 @@ pub spec fn fixable(findings: [Overdue], package: PackageName) -> [Overdue] {
   findings.filter(late => late.key.1 == package and late.fixed_in is not none)
 }
 
+// Enough of an update to rank it, and to tell how large it is.
+pub data Summary { earliest_deadline: Moment, clears: Counts = Counts {}, machines: Int = 0 }
+
+spec fn Summary.is_of(self, findings: [Overdue]) -> Bool {
+  opaque
+  @clears.are_of(findings)
+    and (every late in findings { @earliest_deadline <= late.deadline })
+    and any late in findings { late.deadline == @earliest_deadline }
+}
+
+fn Summary.add(edit self, late: Overdue, is_new_machine: Bool, members: ProofOnly<List<Overdue>>) {
+  proved require @is_of(members)
+    or (members.size == 0 and self == Summary { earliest_deadline: late.deadline })
+  claim @is_of(members + [late])
+
+  @earliest_deadline = min(@earliest_deadline, late.deadline)
+  @clears.add(late.severity)
+  if is_new_machine { @machines += 1 }
+}
+
+// A large fleet's updates won't all fit in a request's memory. So every package has a summary, but
+// only those in `detailed` have an update.
 pub type Plan {
   pub readonly max_listed: Size,
+  pub readonly detailed: Set<PackageName>,
+  pub readonly summaries: Map<PackageName, Summary> = Map(),
   pub readonly updates: Map<PackageName, Update> = Map(),
   pub readonly all: Counts = Counts {},
   pub readonly without_fix: Group = Group {},
   pub readonly added: ProofOnly<List<Overdue>> = proof_only([]),
+  last_fixable: (MachineName, PackageName)? = none,
 }
-  // Each finding that was added is in one group: its package's update if it has a fix.
+  // Each finding that was added is in one group: its package's if it has a fix.
   claim @all.are_of(@added)
   claim @without_fix.is_of(@added.filter(late => late.fixed_in is none), @max_listed)
   claim every package: PackageName {
-    match @updates.get(package) {
-      some(update) =>
-        update.package == package and update.is_of(fixable(@added, package), @max_listed)
+    match @summaries.get(package) {
+      some(summary) => summary.is_of(fixable(@added, package))
       none => fixable(@added, package).size == 0
+    }
+  }
+  claim every package: PackageName {
+    match @updates.get(package) {
+      some(update) => @detailed.has(package)
+        and update.package == package
+        and update.is_of(fixable(@added, package), @max_listed)
+      none => not @detailed.has(package) or fixable(@added, package).size == 0
     }
   }
 
 pub spec fn Plan.times_added(self, key: FindingKey) -> Int { @added.count(late => late.key == key) }
 
 // Each group lists up to `max_listed` of its findings.
-pub fn Plan.new(max_listed: Size) -> Plan { Plan { max_listed } }
+pub fn Plan.new(max_listed: Size, detailed: [PackageName]) -> Plan {
+  Plan { max_listed, detailed: Set.of(detailed) }
+}
 
+// Add findings in the order of their keys, so that a summary counts each machine once.
 pub fn Plan.add(edit self, late: Overdue) {
   claim @added == old @added + [late]
   claim every key: FindingKey {
@@ -179,15 +214,22 @@ pub fn Plan.add(edit self, late: Overdue) {
     proof_only(before.filter(other => other.fixed_in is none)),
   )
 
-  (_, package, _) = late.key
+  (machine, package, _) = late.key
+  spec members = fixable(before, package)
+  is_new_machine = @last_fixable is not some(last) or last.0 != machine or last.1 != package
+  if is_new_machine { @last_fixable = (machine, package) }
+  edit summary = @summaries.get_or_insert(package, Summary { earliest_deadline: late.deadline })
+  summary.add(late, is_new_machine, proof_only(members))
+  if not @detailed.has(package) { return }
+
   edit update =
     @updates.get_or_insert_by(package, () => Update { package, earliest_deadline: late.deadline })
-  update.add(late, fix, @max_listed, proof_only(fixable(before, package)))
+  update.add(late, fix, @max_listed, proof_only(members))
 }
 
 // No number of milder findings outranks a worse one.
-pub spec fn Update.outranks(self, other: Update) -> Bool {
-  (mine, theirs) = (@clears.counts, other.clears.counts)
+pub spec fn Summary.outranks(self, other: Summary) -> Bool {
+  (mine, theirs) = (@clears, other.clears)
   if mine.critical != theirs.critical { return mine.critical > theirs.critical }
   if mine.high != theirs.high { return mine.high > theirs.high }
   if mine.medium != theirs.medium { return mine.medium > theirs.medium }
@@ -195,12 +237,31 @@ pub spec fn Update.outranks(self, other: Update) -> Bool {
   @earliest_deadline < other.earliest_deadline
 }
 
-pub fn Plan.ranked_updates(self) -> List<Update> {
-  claim is_permutation(result, @updates.values())
-  claim every i in 1..result.size { not result[i].outranks(result[i - 1]) }
+pub type Ranked = MapEntry<PackageName, Summary>
 
-  @updates.values().sorted_by(update => {
-    Counts { critical, high, medium, low, .. } = update.clears.counts
-    ((-critical, -high, -medium, -low), update.earliest_deadline, update.package)
+pub fn Plan.ranked(self) -> List<Ranked> {
+  claim is_permutation(result, @summaries.entry_list())
+  claim every i in 1..result.size { not result[i].value.outranks(result[i - 1].value) }
+
+  var ranked = @summaries.entry_list()
+  ranked.sort_by(entry => {
+    Counts { critical, high, medium, low, .. } = entry.value.clears
+    ((-critical, -high, -medium, -low), entry.value.earliest_deadline, entry.key[..])
   })
+
+  ranked
+}
+
+// How many of these updates make a page. It always has the first, and ends before one that would
+// have it name over `max_machines` in all.
+pub fn page_size(ranked: [Ranked], limit: Size, max_machines: Int) -> Size {
+  claim min(1, min(ranked.size, limit)) <= result <= min(ranked.size, limit)
+
+  var machines = 0
+  for count, entry in ranked.first_items(limit) {
+    machines += entry.value.machines
+    if count > 0 and machines > max_machines { return count }
+  }
+
+  min(ranked.size, limit)
 }

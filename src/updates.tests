@@ -12,7 +12,7 @@ fn late(
 }
 
 fn plan_of(findings: [Overdue], max_listed: Size) -> Plan {
-  var plan = Plan(max_listed)
+  var plan = Plan(max_listed, findings.map(found => found.key.1))
   for found in findings { plan.add(found) }
   plan
 }
@@ -32,7 +32,7 @@ test "updates go by their worst findings, then by deadline, then by name" {
     late("a", "many-low", :critical, 6, none),
   ]
 
-  ranked = plan_of(findings, 10).ranked_updates().map(update => update.package)
+  ranked = plan_of(findings, 10).ranked().map(entry => entry.key)
   expect ranked == ["two", "also-high", "older", "newer-a", "newer-b", "many-low"]
 }
 
@@ -50,7 +50,7 @@ test "each finding counts once, under the lowest update that clears it" (
   }
 
   plan = plan_of(findings.reversed(), max_listed)
-  ranked = plan.ranked_updates()
+  ranked = plan.ranked().map(entry => plan.updates.get(entry.key) else panic("all are detailed"))
   expect plan.all.total == findings.size
   expect ranked.sum(update => update.clears.counts.total) + plan.without_fix.counts.total
     == findings.size
@@ -77,4 +77,22 @@ fn expect_group(group: Group, members: [Overdue], max_listed: Size) {
   expect total == members.size
   expect group.most_urgent
     == members.sorted_by(found => -found.severity.rank).first_items(max_listed)
+}
+
+test "a page ends before it names too many machines, but always has an update" {
+  findings = [
+    late("a", "curl", :high, 1, "2"),
+    late("a", "ssl", :critical, 1, "2"),
+    late("a", "ssl", :critical, 2, none),
+    late("a", "ssl", :critical, 3, "2"),
+    late("a", "zip", :low, 1, "2"),
+    late("b", "curl", :high, 1, "2"),
+    late("b", "ssl", :critical, 1, "2"),
+    late("c", "ssl", :critical, 1, "2"),
+  ]
+
+  ranked = plan_of(findings, 10).ranked()
+  expect ranked.map(entry => entry.value.machines) == [3, 2, 1]
+  expect [0, 4, 5, 6].map(max_machines => page_size(ranked, 50, max_machines)) == [1, 1, 2, 3]
+  expect page_size(ranked, 2, 6) == 2 and page_size([], 50, 6) == 0
 }
