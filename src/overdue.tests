@@ -1,5 +1,5 @@
 import json
-import server/scenarios { Reply, TestClient, move_clock }
+import server/scenarios { Reply, TestClient, kill, move_clock, start }
 import ./risk { Severity }
 import ./scenes { admin, days_ago, describe, now, signed_in, submit, with_server }
 
@@ -85,6 +85,64 @@ test "an old copy's fix isn't offered while a newer copy has none" with scenario
   with_server(() => {
     reply = list_with_two_copies(`"severity":"high","fixed_in":"1.5"`, `"severity":"high"`)
     expect reply.int_at("updates.size") == 0 and reply.int_at("without_fix.counts.high") == 1
+  })
+}
+
+// A report in which these versions of openssl have the flaw, with this fix.
+fn report_of_copies(at: Moment, installed: [Str], fix: Str) -> Text {
+  problem = json.object().put("id", "CVE-1").put("severity", "high").put("fixed_in", fix).finish()
+  copies = installed.map(version => {
+    "\{\"name\":\"openssl\",\"version\":\"{version}\",\"problems\":[{problem}]}"
+  })
+
+  "\{\"scanned_at\":\"{at}\",\"machines\":[\{\"name\":\"web\",\"packages\":[{copies.join(",")}]}]}"
+}
+
+test "one scan's fix is offered only if it clears all of another's copies at that instant"
+    with scenarios {
+  with_server(() => {
+    (scanner, at, fix) = (signed_in("nightly", "scanner"), days_ago(40), each("1.1.2", "3.0.13"))
+    var bodies = [
+      report_of_copies(at, ["1.1.1", "3.0.2"], ""),
+      report_of_copies(at, ["1.1.1"], fix),
+    ]
+    if each(false, true) { bodies.reverse() }
+    expect scanner.post("/reports", bodies[0]).status() == 201
+    if each(false, true) {
+      kill()
+      start([])
+    }
+
+    expect scanner.post("/reports", bodies[1]).status() == 201
+    reply = admin().get("/overdue")
+    if fix == "3.0.13" {
+      expect reply.text_at("updates.0.versions.0.update_to") == fix
+    } else {
+      expect reply.int_at("updates.size") == 0
+      expect reply.json_at("without_fix.findings.0.fixed_in") == "null"
+    }
+  })
+}
+
+test "a report that adds only a newer copy with no fix isn't taken for a repeat" with scenarios {
+  with_server(() => {
+    (scanner, at) = (signed_in("nightly", "scanner"), days_ago(40))
+    bodies = [
+      report_of_copies(at, ["1.1.1"], ""),
+      report_of_copies(at, ["1.1.1", "3.0.2"], ""),
+      report_of_copies(at, ["1.1.1"], "1.1.2"),
+    ]
+
+    receipts = bodies.map(body => scanner.post("/reports", body))
+    expect receipts.map(receipt => receipt.status()) == [201, 201, 201]
+    expect admin().get("/overdue").int_at("without_fix.counts.total") == 1
+
+    kill()
+    start([])
+    for turn, body in bodies {
+      again = scanner.post("/reports", body)
+      expect again.status() == 200 and again.body == receipts[turn].body
+    }
   })
 }
 
