@@ -27,7 +27,7 @@ SHAPES = {
 
 def fill(machines, packages, flaws, size):
     """Gives each machine every package, or its share of them if that would be over a million."""
-    scanner, batch = key("nightly", "scanner"), 100_000 if size < 100 else 10_000
+    scanner, batch = key("nightly", "scanner"), 50_000 if size < 100 else 10_000
     problems = [{"id": f"CVE-{n}".ljust(size, "X"), "severity": "high", "fixed_in": "2".ljust(size, "0")} for n in range(flaws)]
     each = min(packages, 1_000_000 // machines)
     wide, deep = max(1, batch // (each * flaws)), min(each, batch)
