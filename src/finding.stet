@@ -16,6 +16,15 @@ spec fn Sighting.is_cleared_by(self, version: Version) -> Bool {
   }
 }
 
+// It can stand in for the copies when it's joined to others: the same versions clear it and them.
+spec fn Sighting.is_cleared_with(self, is_copy: fn(Sighting) -> Bool) -> Bool {
+  every version: Version {
+    @is_cleared_by(version) == every seen: Sighting {
+      if is_copy(seen) { seen.is_cleared_by(version) }
+    }
+  }
+}
+
 // Its fix is one of the copies' that clears them all, and it has none only if there's no such fix.
 pub spec fn Sighting.has_fix_for(self, is_copy: fn(Sighting) -> Bool) -> Bool {
   match @fixed_in {
@@ -93,6 +102,7 @@ pub fn combined(copies: [Sighting]) -> Sighting {
   claim any seen in copies { seen.severity == result.severity }
   claim every seen in copies { seen.severity.rank <= result.severity.rank }
   claim result.has_fix_for(seen => copies.has(seen))
+  claim result.is_cleared_with(seen => copies.has(seen))
 
   Sighting { ..worst(hardest_to_clear(copies)), severity: worst(copies).severity }
 }

@@ -6,6 +6,7 @@ import server/store
 import ./access { Role }
 import ./names { Vulnerability }
 import ./risk { Severity }
+import ./spellings { SentFix }
 import ./scan { SentMachine, SentPackage, SentProblem, SentReport }
 
 type Two = Int where 0 <= it < 2
@@ -492,4 +493,42 @@ test "a report writes at most 4 MiB more than it says, however many packages cam
     _ = receive(edit after, small.id(), small, by, on_day(20))
     expect bytes_written(before, after) <= (4 << 20) + 300 * machines
   }
+}
+
+// One installed copy with the flaw: its version, its severity and its fix.
+type Minor = Int where 0 <= it < 5
+type Installed = (Minor, Severity, Minor?)
+
+fn scan_of_copies(copies: [Installed]) -> Scan {
+  (name, package, id) = key_of(0, 0, 0)
+  packages = copies.map(((installed, severity, fix)) => SentPackage {
+    name: package,
+    version: "1.{installed + 8}",
+    problems: [
+      SentProblem {
+        id,
+        severity: :rated(severity),
+        fixed_in: fix.map(minor => SentFix("1.{minor + 8}")),
+      },
+    ],
+  })
+
+  Scan.of(SentReport { scanned_at: on_day(0), machines: [SentMachine { name, packages }] })
+}
+
+test "scans at one instant give the fix that one report of all their copies would" (
+  reports: List<List<Installed>>,
+) {
+  var apart = State {}, together = State {}
+  for copies in reports { receive_checked(edit apart, scan_of_copies(copies), "s") }
+  all = reports.flat_map(copies => copies)
+  receive_checked(edit together, scan_of_copies(all), "s")
+  (found, expected) = (apart.findings.get(key_of(0, 0, 0)), together.findings.get(key_of(0, 0, 0)))
+  expect found?.latest.fixed_in == expected?.latest.fixed_in
+  expect found?.latest.severity == expected?.latest.severity
+
+  // An update that's offered clears every copy.
+  offered = found?.latest.fixed_in else return
+  minor = (offered.trim_prefix("1.").to_int() else panic("it was sent")) - 8
+  expect all.all(((installed, _, fix)) => minor >= (fix else installed + 1))
 }
