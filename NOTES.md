@@ -20,6 +20,7 @@
 14. A report that an earlier release accepted keeps its id, and is still a repeat if it's sent again.
 15. A finding is never closed while the newest scan that covers it lists its flaw, unless the flaw came back unrated after the return period. One that an earlier release left closed may wait for its next scan.
 16. In any 24 hours, no owner makes over 500 requests, or requests that hold over 400,000 findings in all, whichever keys they use. None counts against another owner.
+17. A finding's fix clears every rated copy that was seen at its latest rated sighting. Scans that an earlier release received aren't worked out again.
 
 ## Other rules
 - **A scan covers** each package that it lists, whoever sent it, so of two scanners that disagree about a package that both list, the newer scan wins. With `all_packages` it also covers the findings that its scanner has reported, in any report received so far, even a late one or one from before a closing.
@@ -30,9 +31,9 @@
 - **A late report** never overrules a newer scan that covers its finding. If only it saw a flaw, the finding opens and closes at once, as of the newest such scan. If it's a scanner's first report of a finding, that scanner's newer `all_packages` scan now covers the finding, and may close it. It makes a finding older if it joins a run of sightings, each within the return period of the next, that leads up to the finding's age. It never makes an open finding younger.
 - **Ages** need be exact only when each machine's reports arrive in order. README.md gives the limits for late reports.
 - **A wrong clock** gets the whole report refused: `scanned_at` can't be over 5 minutes ahead, or before 2000. So does any bad or unknown field.
-- **The same report** means the same time, places and problems, whatever their order, spelling or sender. A skipped flaw is part of that, but its fix and installed version aren't. A repeat gets the first receipt, for good, and doesn't count as its sender's scan or sighting.
+- **The same report** means the same time, places and problems, whatever their order, spelling or sender. A skipped flaw is part of that, but its fix and installed version aren't. A report that adds only a newer copy of a flaw that has no fix is new, unless an earlier release received the first one, and so can't say which copies it had (rule 14). A repeat gets the first receipt, for good, and doesn't count as its sender's scan or sighting.
 - **Names.** Machines' and flaws' names ignore case, and packages' don't. A package's version isn't part of a finding's place, so an update that leaves the flaw leaves its age.
-- **A package that's listed twice** has all the flaws of both entries. A flaw that's in both has the worse severity, and the later fix. It has no fix if a copy without one is already at that version or past it. The same goes for two scans at one instant.
+- **A package that's listed twice** has all the flaws of both entries. A flaw that's in both has the worse severity, and the later fix. It has no fix if a copy without one is already at that version or past it. Scans at one instant give the fix that one report with all their entries would.
 - **A skipped flaw is still seen** (rule 1). Neither that scan nor one that's no later closes its finding, even a finding that a late report opens afterwards. The finding keeps its severity, fix and `last_seen`, which only rated problems set. It gains a scanner only if the `unknown` reopens it. The flaw counts as `skipped` whether or not it has a finding.
 - **A flaw that returns as `unknown`** reopens its finding exactly when a rating in its place would have left it open with its old age. Otherwise the finding stays as it is. If the flaw was gone for over the period, its new age starts with the scan that rates it. A late report's `unknown` never changes the age of an open finding.
 - **A return after the period** starts a new age, under the same id and history.

@@ -89,7 +89,8 @@ test "the harder of two copies to fix stands for both, whichever comes first" {
   for i, a in sightings {
     for j, b in sightings {
       severity = if a.severity is :high { a.severity } else { b.severity }
-      expect combined([a, b]) == Sighting { ..sightings[max(i, j)], severity }
+      newer_copy: Version? = if i + j == 1 { "1.0.1" } else { none }
+      expect combined([a, b]) == Sighting { ..sightings[max(i, j)], severity, newer_copy }
     }
   }
 }

@@ -10,7 +10,17 @@ import ./scanners { Scanner, Sender }
 import ./state { FindingKey, Receipt, State, Tally, finding_id, unknown_machine }
 import ./unrated { Unrated }
 
-// Applies a scan and returns true, unless it has been applied before. `id` is `scan.id()`.
+// A report takes its second id if the one with its usual id may have lacked its newer copies. If an
+// earlier release received that one, it may have been this very report, so this is its repeat.
+pub fn id_for(state: State, scan: Scan, usual_id: Str) -> Text {
+  claim result == usual_id or result == scan.second_id()
+
+  taken_with = state.reports.get(usual_id)?.newer_copies else return usual_id
+  newer = scan.newer_copies()
+  if newer.is_empty() or newer == taken_with { usual_id } else { scan.second_id() }
+}
+
+// Applies a scan and returns true, unless it has been applied before. `id` is from `id_for`.
 pub fn receive(edit state: State, id: Str, scan: Scan, by: Str, now: Moment) -> Bool {
   claim result == not (old state).reports.has(id)
   claim state.reports.has(id)
@@ -91,7 +101,14 @@ pub fn receive(edit state: State, id: Str, scan: Scan, by: Str, now: Moment) -> 
     matching.applied_report_leaves_listed_open(old state, state, scan, sender, key)
   }
 
-  state.reports.put(id, Receipt { scanner: by, scanned_at: scan.at, received_at: now, tally })
+  state.reports.put(id, Receipt {
+    scanner: by,
+    scanned_at: scan.at,
+    received_at: now,
+    tally,
+    newer_copies: scan.newer_copies(),
+  })
+
   true
 }
 

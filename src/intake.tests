@@ -50,7 +50,7 @@ fn scan_of(drawn: Drawn) -> Scan {
 // Receives a report, and expects the store's rules to allow it.
 fn receive_checked(edit state: State, sent: Scan, by: Str) {
   before = copy state
-  _ = receive(edit state, sent.id(), sent, by, on_day(20))
+  _ = receive(edit state, id_for(state, sent, sent.id()), sent, by, on_day(20))
   var tx = saved_state.fake_tx("scanner", on_day(20), Role.scanner.number)
   saved_state.run_rules(before, state, edit tx)
   expect tx.broken_rule is none
@@ -531,4 +531,21 @@ test "scans at one instant give the fix that one report of all their copies woul
   offered = found?.latest.fixed_in else return
   minor = (offered.trim_prefix("1.").to_int() else panic("it was sent")) - 8
   expect all.all(((installed, _, fix)) => minor >= (fix else installed + 1))
+}
+
+test "each report of several copies is a repeat when it's sent again, even after an upgrade" (
+  reports: List<List<Installed>>,
+) {
+  var state = State {}
+  for copies in reports { receive_checked(edit state, scan_of_copies(copies), "s") }
+  if each(false, true) {
+    for id in state.reports.all().keys() {
+      _ = state.reports.update(id, receipt => { receipt.newer_copies = none })
+    }
+  }
+
+  for copies in reports {
+    sent = scan_of_copies(copies)
+    expect state.reports.has(id_for(state, sent, sent.id()))
+  }
 }

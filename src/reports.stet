@@ -28,7 +28,7 @@ data ReceiptView is Json {
 }
 
 fn view(id: Str, receipt: Receipt) -> ReceiptView {
-  Receipt { scanner, scanned_at, received_at, tally } = receipt
+  Receipt { scanner, scanned_at, received_at, tally, .. } = receipt
   ReceiptView { id, scanner, scanned_at, received_at, counts: tally }
 }
 
@@ -59,19 +59,21 @@ fn accept(caller: SignedIn<Text>, request: Request, body: http.Later<SentReport>
   // What's applied is the report that was sent, under its own id.
   claim before intake.receive(_, given_id, given, _, _) {
     any http.Later<SentReport>.read(_) returned report {
-      identical(given, Scan.of(report)) and given_id == given.id()
+      identical(given, Scan.of(report))
+        and (given_id == given.id() or given_id == given.second_id())
     }
   }
 
   access.permit(caller, :submit_reports)
   sent = body.read()
-  (scan, id) = request.compute(() => {
+  (scan, usual_id) = request.compute(() => {
     sorted = Scan.of(sent)
     (sorted, sorted.id())
   })
 
   database.write(request, caller, (state, tx) => {
     check_scan_time(scan.at, tx.now)
+    id = intake.id_for(state, scan, usual_id)
     is_new = intake.receive(edit state, id, scan, tx.user_id, tx.now)
     receipt = state.reports.get(id) else panic("a report that was received has a receipt")
     http.json_of(if is_new { 201 } else { 200 }, view(id, receipt))

@@ -229,4 +229,17 @@ fn merged(name: MachineName, entries: [SentMachine]) -> MachineScan {
 
 // A report is known by what it says, whoever sends it and however it's laid out. Receipts are
 // stored under this id, so a change to Scan's JSON would make old reports look new.
-pub fn Scan.id(self) -> Text { codec.hex(sha256.sha256(json.encode(self))) }
+pub fn Scan.id(self) -> Text { hash(json.encode(self)) }
+
+// The id leaves out each flaw's `newer_copy`, so this tells apart reports that differ only in
+// those. It's empty if the report has none.
+pub fn Scan.newer_copies(self) -> Text {
+  newer =
+    @machines.flat_map(machine => machine.problems.map(problem => problem.sighting.newer_copy))
+  if newer.all(version => version is none) { "" } else { hash(json.encode(newer)) }
+}
+
+// The id that it gets if such a report has taken its usual one.
+pub fn Scan.second_id(self) -> Text { hash("{@id()} {@newer_copies()}") }
+
+fn hash(text: Str) -> Text { codec.hex(sha256.sha256(text)) }

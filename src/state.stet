@@ -82,7 +82,14 @@ pub data Tally {
 
 pub Tally is Json
 
-pub data Receipt { scanner: Text, scanned_at: Moment, received_at: Moment, tally: Tally }
+pub data Receipt {
+  scanner: Text,
+  scanned_at: Moment,
+  received_at: Moment,
+  tally: Tally,
+  newer_copies: Text? = none,  // The report's `Scan.newer_copies`. Earlier releases didn't save it.
+}
+
 pub data ReceiptIndexes { received_at: store.Index<Moment>, scanned_at: store.Index<Moment> }
 
 pub ReceiptIndexes is store.Indexes<Text, Receipt> {
