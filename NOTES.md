@@ -17,7 +17,7 @@
 11. A request changes no finding until an approver approves it, and is approved at most once.
 12. Revoking a request never removes an exception that came from elsewhere.
 13. A flaw that no scan has rated never becomes a finding.
-14. A report that an earlier release accepted keeps its id, and is still a repeat if it's sent again.
+14. A report that an earlier release accepted keeps its id, and is still a repeat if it's sent again. That leaves out a report that lists a flaw twice and came before today's way of merging such copies.
 15. A finding is never closed while the newest scan that covers it lists its flaw, unless the flaw came back unrated after the return period. One that an earlier release left closed may wait for its next scan.
 16. In any 24 hours, no owner makes over 500 requests, or requests that hold over 400,000 findings in all, whichever keys they use. None counts against another owner.
 17. A finding's fix clears every rated copy that was seen at its latest rated sighting. Scans that an earlier release received aren't worked out again.
