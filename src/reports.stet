@@ -57,10 +57,15 @@ fn check_scan_time(at: Moment, now: Moment) {
 // The body is only parsed for a scanner, and outside the change, which other writers wait for.
 fn accept(caller: SignedIn<Text>, request: Request, body: http.Later<SentReport>) -> Response {
   // What's applied is the report that was sent, under its own id.
-  claim before intake.receive(_, given_id, given, _, _) {
+  claim before intake.id_for(_, given, usual) {
     any http.Later<SentReport>.read(_) returned report {
-      identical(given, Scan.of(report))
-        and (given_id == given.id() or given_id == given.second_id())
+      identical(given, Scan.of(report)) and usual == given.id()
+    }
+  }
+
+  claim before intake.receive(_, given_id, given, _, _) {
+    any intake.id_for(_, named, _) returned chosen {
+      identical(given, named) and given_id == chosen
     }
   }
 

@@ -175,7 +175,10 @@ fn merged_problem(
 
   claim (result.package, result.vulnerability) == flaw and result.is_merged_from(entries)
 
-  sighting = finding.combined(repeats.map(problem => problem.sighting))
+  copies = repeats.map(problem => problem.sighting)
+  sighting = finding.combined(copies)
+  prove every seen: Sighting { is_said(entries, flaw, seen) == copies.has(seen) }
+  prove sighting.has_fix_for(seen => is_said(entries, flaw, seen))
   Problem { package: flaw.0, vulnerability: flaw.1, sighting }
 }
 
