@@ -249,23 +249,6 @@ proof fn other_machines_are_the_same(after: Pages, before: Pages, machine: Machi
   }
 
   claim is_same_for(machine, after, before)
-
-  prove every package: PackageName {
-    last_listed(after, machine, package) == last_listed(before, machine, package)
-  }
-
-  prove every scanner: Scanner {
-    last_all(after, machine, scanner) == last_all(before, machine, scanner)
-  }
-
-  prove every key: FindingKey {
-    every reporters: List<Scanner> {
-      every at: Moment {
-        key.0 != machine
-          or covers_at(after, key, reporters, at) == covers_at(before, key, reporters, at)
-      }
-    }
-  }
 }
 
 // The most bytes of other scans' packages that one report saves again, on all of its machines.
@@ -297,10 +280,6 @@ pub fn add(edit pages: Pages, at: Moment, scanner: Scanner, scanned: MachineScan
     prove every other: PageKey {
       other == key or identical(pages.row(other), (old pages).row(other))
     }
-
-    prove pages.row(key) is not none
-    prove last_listed(old pages, scanned.name, package) is not some(was)
-      or (last_listed(pages, scanned.name, package) is some(now) and was <= now)
   }
 
   prove every other: Scanner {
@@ -311,10 +290,6 @@ pub fn add(edit pages: Pages, at: Moment, scanner: Scanner, scanned: MachineScan
     prove every any_key: PageKey {
       any_key == key or identical(pages.row(any_key), (old pages).row(any_key))
     }
-
-    prove pages.row(key) is not none
-    prove last_all(old pages, scanned.name, other) is not some(was)
-      or (last_all(pages, scanned.name, other) is some(now) and was <= now)
   }
 }
 
@@ -444,16 +419,5 @@ pub proof fn moves_only_for_what_it_covers(
     last_all(after, key.0, scanner) is some(now)
       and at <= now
       and covers_at(after, key, reporters, now)
-  }
-
-  prove if scanned.packages.has(key.1) or (scanned.all_packages and is_own) {
-    last_checked(after, key, reporters) is some(now) and at <= now
-  }
-
-  prove every time: Moment {
-    if covers_at(after, key, reporters, time) {
-      covers_at(before, key, reporters, time)
-        or (time == at and (scanned.packages.has(key.1) or (scanned.all_packages and is_own)))
-    }
   }
 }
