@@ -82,6 +82,7 @@ spec fn is_newest_on(
     }
 }
 
+// Claims use the `last_` functions, since a walk of the table isn't known to return.
 spec fn latest(times: [Moment]) -> Moment? {
   claim result is not some(last) or times.has(last)
   claim every at in times { result is some(last) and at <= last }
@@ -175,10 +176,6 @@ pub spec fn last_checked(pages: Pages, key: FindingKey, reporters: List<Scanner>
   }
 
   found = last_on(pages, key.0, page => page.checked_at(key.1, reporters))
-  prove every at: Moment {
-    if covers_at(pages, key, reporters, at) { found is some(last) and at <= last }
-  }
-
   prove every scanner: Scanner {
     if last_all(pages, key.0, scanner) is some(at)
         and (reporters.is_empty() or reporters.has(scanner)) {
@@ -272,24 +269,8 @@ pub fn add(edit pages: Pages, at: Moment, scanner: Scanner, scanned: MachineScan
     other_machines_are_the_same(pages, old pages, other)
   }
 
-  prove every package: PackageName {
-    was = last_listed(old pages, scanned.name, package)
-    last_listed(pages, scanned.name, package)
-      == if scanned.packages.has(package) { some(max(was else at, at)) } else { was }
-  } by {
-    prove every other: PageKey {
-      other == key or identical(pages.row(other), (old pages).row(other))
-    }
-  }
-
-  prove every other: Scanner {
-    was = last_all(old pages, scanned.name, other)
-    last_all(pages, scanned.name, other)
-      == if scanned.all_packages and other == scanner { some(max(was else at, at)) } else { was }
-  } by {
-    prove every any_key: PageKey {
-      any_key == key or identical(pages.row(any_key), (old pages).row(any_key))
-    }
+  prove every other: PageKey {
+    other == key or identical(pages.row(other), (old pages).row(other))
   }
 }
 

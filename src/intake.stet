@@ -56,6 +56,7 @@ pub fn receive(edit state: State, id: Str, scan: Scan, by: Str, now: Moment) -> 
     matching.keeps_age(was, found, scan.at, risk.day * state.policy.return_days)
   }
 
+  // Rule 15.
   claim if result {
     state.scanners.row(by) is some(scanner) and every key: FindingKey {
       matching.is_open_while_listed(old state, state.findings.row(key), scan, scanner, key)
@@ -140,24 +141,13 @@ fn apply(
   spec sighted_state = state
   reopen_skipped(edit state, at, reporters, scanned, source, edit tally)
   prove every key: FindingKey {
-    if sees(scanned, key) {
-      not matching.is_back(sighted_state, state.coverage, at, reporters, key)
-    }
-  }
-
-  prove every key: FindingKey {
     if sees(scanned, key) { state.findings.row(key) == sighted_state.findings.row(key) }
-  }
-
-  prove every key: FindingKey {
-    if not sees(scanned, key) {
-      matching.is_back(sighted_state, state.coverage, at, reporters, key)
-        == matching.is_back(old state, state.coverage, at, reporters, key)
-    }
   }
 
   record_skipped(edit state, at, scanned)
   end_unrated(edit state, scanned.name)
+
+  // `close_unseen` won't close what an unknown has just reopened.
   prove every key: FindingKey {
     if matching.skips(scanned, key)
         and not sees(scanned, key)
