@@ -386,7 +386,9 @@ test "scans in order give the model's finding, though some leave the flaw unrate
 test "in any order, a rated flaw's finding is open unless a scan since has found it gone" (
   drawn: List<(Day, Listing)>,
 ) {
-  nights = drawn.map(((day, listing)) => (Int(day), listing))
+  // A return after the period is rare unless the finding closes early.
+  opening: List<(Int, Listing)> = each([], [(0, :rated), (1, :absent)])
+  nights = opening + drawn.map(((day, listing)) => (Int(day), listing))
   found = finding_after(nights)
   [rated, unknown, absent] = Listing.all.map(
     listing => nights.filter(night => night.1 == listing).map(night => night.0).max() else -1
