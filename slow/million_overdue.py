@@ -1,7 +1,7 @@
 #!/usr/bin/env python3
 """Reads the overdue list of a million findings, however they're spread over machines and packages.
 
-It takes about ten minutes and 8 GB, so the gate doesn't run it. After `stet build`, run it from the
+It takes about ten minutes, so the gate doesn't run it. After `stet build`, run it from the
 project's top. To try only some shapes, give their names.
 """
 import os
