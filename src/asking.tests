@@ -1,8 +1,10 @@
 import tasks
 import time
 import server/scenarios { move_clock }
-import ./request_scenes { ask_as, findings_and_histories, path_of, refusal, with_fleet }
-import ./scenes { admin, days_ago, except_until, now, signed_in, submit }
+import ./request_scenes { ask_as, path_of, with_fleet }
+import ./scenes {
+  admin, days_ago, except_until, findings_and_histories, now, refusal, signed_in, submit,
+}
 
 test "a request holds its owner's matching findings, and changes none of them" with scenarios {
   with_fleet(cast => {

@@ -1,7 +1,6 @@
 import bytes
+import ./days { on_day }
 import ./names { Vulnerability }
-
-fn on_day(number: Int) -> Moment { Moment.epoch() + 24h * number }
 
 test "an earlier release's scan of all packages is kept, as no known scanner's" {
   packages = Map.of_pairs([(PackageName("ssl"), on_day(7))])

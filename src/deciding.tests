@@ -1,9 +1,7 @@
 import tasks
 import server/scenarios { move_clock }
-import ./request_scenes {
-  approve_as, ask_as, findings_and_histories, overdue_for, path_of, refusal, with_fleet,
-}
-import ./scenes { admin, now }
+import ./request_scenes { approve_as, ask_as, path_of, with_fleet }
+import ./scenes { admin, findings_and_histories, now, overdue_for, refusal }
 
 const day = 24h
 const note = `{"note":"Patch it this week."}`

@@ -1,6 +1,6 @@
 import server/scenarios { move_clock }
-import ./request_scenes { ask_as, column, path_of, with_fleet }
-import ./scenes { admin, days_ago, describe, submit }
+import ./request_scenes { ask_as, path_of, with_fleet }
+import ./scenes { admin, column, days_ago, describe, submit }
 
 test "requests are listed newest first, by status and owner, to those who may see them"
     with scenarios {

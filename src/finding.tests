@@ -1,10 +1,9 @@
 import bytes
+import ./days { on_day }
 
 const period = risk.day * 30
 const high = Sighting { severity: :high, installed: "1.0", fixed_in: "1.1" }
 const low = Sighting { ..high, severity: :low }
-
-fn on_day(number: Int) -> Moment { Moment.epoch() + risk.day * number }
 
 // First seen on day 10, and closed on day 20.
 fn closed() -> Finding { Finding(on_day(10), high).checked(on_day(20)) }

@@ -1,6 +1,8 @@
 import server/scenarios { kill, start }
-import ./request_scenes { approve_as, ask_as, column, overdue_for, path_of, refusal, with_fleet }
-import ./scenes { admin, days_ago, describe, except_until, now, submit }
+import ./request_scenes { approve_as, ask_as, path_of, with_fleet }
+import ./scenes {
+  admin, column, days_ago, describe, except_until, now, overdue_for, refusal, submit,
+}
 
 const day = 24h
 

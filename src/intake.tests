@@ -4,6 +4,7 @@ import bytes
 import server/saved_state
 import server/store
 import ./access { Role }
+import ./days { on_day }
 import ./names { Vulnerability }
 import ./risk { Severity }
 import ./spellings { SentFix }
@@ -21,8 +22,6 @@ data Drawn { by: Three, day: Day, lines: (Line, Line?) }
 fn Drawn.all_lines(self) -> List<Line> {
   if @lines.1 is some(second) { [@lines.0, second] } else { [@lines.0] }
 }
-
-fn on_day(day: Int) -> Moment { Moment.epoch() + 24h * day }
 
 fn key_of(machine: Two, package: Two, flaw: Two) -> FindingKey {
   (MachineName("m{machine}"), "p{package}", Vulnerability("CVE-{flaw}"))

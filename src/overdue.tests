@@ -1,10 +1,13 @@
 import json
 import server/scenarios { Reply, TestClient, kill, move_clock, start }
 import ./risk { Severity }
-import ./scenes { admin, days_ago, describe, now, signed_in, submit, with_server }
+import ./scenes {
+  FlawedCopy, admin, days_ago, describe, flawed, now, report_of_copies, signed_in, submit,
+  with_server,
+}
 
 // Runs a scene with a scanner and Ann, who has five overdue findings and one that isn't yet.
-fn with_fleet(scene: fn(TestClient, TestClient)) {
+fn with_overdue_findings(scene: fn(TestClient, TestClient)) {
   with_server(() => {
     scanner = signed_in("nightly", "scanner")
     for machine in ["web", "db"] { _ = describe(machine, "ann", "internet") }
@@ -26,7 +29,7 @@ fn with_fleet(scene: fn(TestClient, TestClient)) {
 
 test "an owner's overdue findings are grouped by update, with a version for each machine"
     with scenarios {
-  with_fleet((_, ann) => {
+  with_overdue_findings((_, ann) => {
     reply = ann.get("/overdue")
     expect reply.json_at("overdue") == `{"critical":3,"high":2,"medium":0,"low":0,"total":5}`
     expect reply.int_at("updates.size") == 2 and reply.text_at("updates.1.package") == "curl"
@@ -57,24 +60,16 @@ test "an update goes to the later of two fixes, as their own package system orde
   })
 }
 
-// The overdue list of a machine on which a package's versions 1.0 and 2.0 have the same flaw.
-fn list_with_two_copies(older: Str, newer: Str) -> Reply {
-  copies = [("1.0", older), ("2.0", newer)].map(((version, rating)) => {
-    "\{\"name\":\"lib\",\"version\":\"{version}\",\"problems\":[\{\"id\":\"CVE-1\",{rating}}]}"
-  })
-
-  machine = "\{\"name\":\"web\",\"packages\":[{copies.join(",")}]}"
-  body = "\{\"scanned_at\":\"{days_ago(40)}\",\"machines\":[{machine}]}"
+// The overdue list once these copies of a package have been reported.
+fn list_after(copies: [FlawedCopy]) -> Reply {
+  body = report_of_copies(days_ago(40), copies)
   expect signed_in("nightly", "scanner").post("/reports", body).status() == 201
   admin().get("/overdue")
 }
 
 test "an update fixes both installed copies, though the milder needs the later fix" with scenarios {
   with_server(() => {
-    reply = list_with_two_copies(
-      `"severity":"critical","fixed_in":"1.5"`,
-      `"severity":"high","fixed_in":"2.5"`,
-    )
+    reply = list_after([flawed("1.0", "1.5", "critical"), flawed("2.0", "2.5")])
 
     expect reply.int_at("updates.0.clears.critical") == 1
     expect reply.text_at("updates.0.versions.0.update_to") == "2.5"
@@ -83,19 +78,9 @@ test "an update fixes both installed copies, though the milder needs the later f
 
 test "an old copy's fix isn't offered while a newer copy has none" with scenarios {
   with_server(() => {
-    reply = list_with_two_copies(`"severity":"high","fixed_in":"1.5"`, `"severity":"high"`)
+    reply = list_after([flawed("1.0", "1.5"), flawed("2.0")])
     expect reply.int_at("updates.size") == 0 and reply.int_at("without_fix.counts.high") == 1
   })
-}
-
-// A report in which these versions of openssl have the flaw, with this fix.
-fn report_of_copies(at: Moment, installed: [Str], fix: Str) -> Text {
-  problem = json.object().put("id", "CVE-1").put("severity", "high").put("fixed_in", fix).finish()
-  copies = installed.map(version => {
-    "\{\"name\":\"openssl\",\"version\":\"{version}\",\"problems\":[{problem}]}"
-  })
-
-  "\{\"scanned_at\":\"{at}\",\"machines\":[\{\"name\":\"web\",\"packages\":[{copies.join(",")}]}]}"
 }
 
 test "one scan's fix is offered only if it clears all of another's copies at that instant"
@@ -103,8 +88,8 @@ test "one scan's fix is offered only if it clears all of another's copies at tha
   with_server(() => {
     (scanner, at, fix) = (signed_in("nightly", "scanner"), days_ago(40), each("1.1.2", "3.0.13"))
     var bodies = [
-      report_of_copies(at, ["1.1.1", "3.0.2"], ""),
-      report_of_copies(at, ["1.1.1"], fix),
+      report_of_copies(at, [flawed("1.1.1", ""), flawed("3.0.2", "")]),
+      report_of_copies(at, [flawed("1.1.1", fix)]),
     ]
     if each(false, true) { bodies.reverse() }
     expect scanner.post("/reports", bodies[0]).status() == 201
@@ -128,9 +113,9 @@ test "a report that adds only a newer copy with no fix isn't taken for a repeat"
   with_server(() => {
     (scanner, at) = (signed_in("nightly", "scanner"), days_ago(40))
     bodies = [
-      report_of_copies(at, ["1.1.1"], ""),
-      report_of_copies(at, ["1.1.1", "3.0.2"], ""),
-      report_of_copies(at, ["1.1.1"], "1.1.2"),
+      report_of_copies(at, [flawed("1.1.1", "")]),
+      report_of_copies(at, [flawed("1.1.1", ""), flawed("3.0.2", "")]),
+      report_of_copies(at, [flawed("1.1.1", "1.1.2")]),
     ]
 
     receipts = bodies.map(body => scanner.post("/reports", body))
@@ -147,7 +132,7 @@ test "a report that adds only a newer copy with no fix isn't taken for a repeat"
 }
 
 test "the security team sees every machine, or one owner's" with scenarios {
-  with_fleet((scanner, ann) => {
+  with_overdue_findings((scanner, ann) => {
     expect admin().get("/overdue").int_at("overdue.total") == 7
     expect admin().get("/overdue?owner=bo").int_at("overdue.total") == 1
     expect ann.get("/overdue?owner=bo").int_at("overdue.total") == 0
@@ -156,7 +141,7 @@ test "the security team sees every machine, or one owner's" with scenarios {
 }
 
 test "updates come in pages" with scenarios {
-  with_fleet((_, ann) => {
+  with_overdue_findings((_, ann) => {
     expect ann.get("/overdue?limit=1").int_at("next") == 1
     last = ann.get("/overdue?limit=1&from=1")
     expect last.text_at("updates.0.package") == "curl" and last.json_at("next") == "null"
@@ -165,7 +150,7 @@ test "updates come in pages" with scenarios {
 }
 
 test "a finding leaves the list when it closes, and while it's excepted" with scenarios {
-  with_fleet((scanner, ann) => {
+  with_overdue_findings((scanner, ann) => {
     _ = submit(scanner, now(), ["web ssl", "db ssl"])
     expect ann.get("/overdue").int_at("overdue.total") == 1
     _ = scenes.except_until(

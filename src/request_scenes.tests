@@ -1,7 +1,7 @@
 // Helpers for the tests of requests for exceptions.
 import json
 import server/scenarios { Reply, TestClient }
-import ./scenes { admin, days_ago, describe, now, signed_in, submit, with_server }
+import ./scenes { days_ago, describe, now, signed_in, submit, with_server }
 
 pub data Cast { scanner: TestClient, val: TestClient, ann: TestClient, bo: TestClient }
 
@@ -41,20 +41,6 @@ pub fn ask_as(
 pub fn path_of(asked: Reply) -> Text {
   expect asked.status() == 201
   "/exception-requests/{asked.text_at("id")}"
-}
-
-pub fn refusal(reply: Reply) -> Text { "{reply.status()} {reply.text_at("error")}" }
-
-pub fn overdue_for(client: TestClient) -> Int { client.get("/overdue").int_at("overdue.total") }
-
-// One field of each item on a page.
-pub fn column(page: Reply, field: Str) -> List<Text> {
-  List.filled_by(page.int_at("items.size"), at => page.text_at("items.{at}.{field}"))
-}
-
-pub fn findings_and_histories() -> List<Text> {
-  page = admin().get("/findings")
-  column(page, "id").map(id => admin().get("/findings/{id}/history").body) + [page.body]
 }
 
 // With no `lasts`, it's approved for as long as was asked.

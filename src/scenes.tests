@@ -1,5 +1,5 @@
 // Helpers for the tests that run the real server on a simulated network, disk and clock.
-import json
+import json { Json }
 import server/scenarios { Reply, TestClient, as_user, checkpoint }
 import ./main
 
@@ -63,6 +63,28 @@ pub fn report(at: Moment, lines: [Str]) -> Text {
   "\{\"scanned_at\":\"{at}\",\"machines\":[{machines.join(",")}]}"
 }
 
+// One installed version of a package, and what a scanner says of CVE-1 in it.
+pub data FlawedCopy { version: Text, problems: List<Problem> }
+pub data Problem is Json { id: Text, severity: Text, fixed_in: Text? }
+
+pub fn flawed(version: Str, fixed_in: Text? = none, severity: Str = "high") -> FlawedCopy {
+  FlawedCopy { version, problems: [Problem { id: "CVE-1", severity, fixed_in }] }
+}
+
+// Builds a report that lists openssl on web-1 once for each copy.
+pub fn report_of_copies(at: Moment, copies: [FlawedCopy]) -> Text {
+  packages = copies.map(one => {
+    json.object()
+      .put("name", "openssl")
+      .put("version", one.version)
+      .put("problems", one.problems)
+      .finish()
+  })
+
+  machine = "\{\"name\":\"web-1\",\"packages\":[{packages.join(",")}]}"
+  "\{\"scanned_at\":\"{at}\",\"machines\":[{machine}]}"
+}
+
 // Submits a new report, and returns its receipt.
 pub fn submit(scanner: TestClient, at: Moment, lines: [Str]) -> Reply {
   reply = scanner.post("/reports", report(at, lines))
@@ -79,4 +101,18 @@ pub fn except_until(client: TestClient, finding: Str, expires_at: Moment) -> Rep
   grant =
     json.object().put("reason", "The vendor's fix breaks billing.").put("expires_at", expires_at)
   client.put("{finding}/exception", grant.finish())
+}
+
+pub fn refusal(reply: Reply) -> Text { "{reply.status()} {reply.text_at("error")}" }
+
+pub fn overdue_for(client: TestClient) -> Int { client.get("/overdue").int_at("overdue.total") }
+
+// One field of each item on a page.
+pub fn column(page: Reply, field: Str) -> List<Text> {
+  List.filled_by(page.int_at("items.size"), at => page.text_at("items.{at}.{field}"))
+}
+
+pub fn findings_and_histories() -> List<Text> {
+  page = admin().get("/findings")
+  column(page, "id").map(id => admin().get("/findings/{id}/history").body) + [page.body]
 }

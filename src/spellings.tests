@@ -1,6 +1,5 @@
 import server/scenarios { TestClient }
-import ./request_scenes { column }
-import ./scenes { admin, report, signed_in, submit, with_anns_machines }
+import ./scenes { admin, column, report, signed_in, submit, with_anns_machines }
 
 test "a severity may be in any ASCII case, and negligible means low" {
   severity = each(Severity.all)

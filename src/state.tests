@@ -3,6 +3,7 @@
 import bytes
 import ./access { Role }
 import ./coverage { Coverage }
+import ./days { on_day }
 import ./exception_request { Action, Decision, Terms }
 import ./finding { Sighting }
 import ./history { Event, Source }
@@ -11,8 +12,6 @@ import ./scanners { Scanner }
 const web = MachineName("web")
 const flaw: FindingKey = (web, "ssl", Vulnerability("CVE-1"))
 const high = Sighting { severity: :high, installed: "1.0", fixed_in: none }
-
-fn on_day(number: Int) -> Moment { Moment.epoch() + 24h * number }
 
 fn add_report(edit state: State, id: Str) {
   state.reports.put(id, Receipt {

@@ -1,8 +1,9 @@
 // Scenes with problems whose severity is `unknown`.
 import tasks
 import server/scenarios { TestClient, kill, start }
-import ./request_scenes { column, findings_and_histories, overdue_for }
-import ./scenes { admin, report, submit, with_anns_machines }
+import ./scenes {
+  admin, column, findings_and_histories, overdue_for, report, submit, with_anns_machines,
+}
 
 const rated = "web-1 openssl CVE-1 high 3.0.13"
 const unknown = "web-1 openssl CVE-1 unknown 3.0.14"
