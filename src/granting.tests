@@ -132,3 +132,21 @@ test "revoking a request reaches findings that have since closed or changed hand
       == ["opened", "exception_granted", "exception_revoked"]
   })
 }
+
+test "a machine's new owner sees a request's reason and id in its findings, but not the request"
+    with scenarios {
+  with_fleet(cast => {
+    asked = ask_as(cast.ann, `"vulnerability":"CVE-1","machines":["web-1"]`)
+    (path, held) = (path_of(asked), finding("web-1", "CVE-1"))
+    _ = approve_as(cast.val, path)
+    _ = describe("web-1", "bo", "internal")
+
+    (found, events) = (cast.bo.get(held), cast.bo.get("{held}/history"))
+    expected = [asked.text_at("reason"), asked.text_at("id")]
+    expect found.text_at("status") == "excepted"
+    expect ["reason", "request"].map(field => found.text_at("exception.{field}")) == expected
+    expect ["reason", "request"].map(field => events.text_at("items.1.change.{field}")) == expected
+    expect cast.bo.get(path).status() == 404 and cast.ann.get(held).status() == 404
+    expect cast.ann.get(path).int_at("counts.total") == 0
+  })
+}

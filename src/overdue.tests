@@ -149,6 +149,27 @@ test "updates come in pages" with scenarios {
   })
 }
 
+test "every page has the whole count and the findings with no fix" with scenarios {
+  scenes.with_anns_machines((scanner, ann, today) => {
+    _ = submit(scanner, today - 24h * 40, [
+      "web-1 curl CVE-1 critical 2",
+      "web-1 openssl CVE-1 high 2",
+      "web-1 zip CVE-1 medium",
+    ])
+
+    for from, (package, next) in [("curl", "1"), ("openssl", "null"), ("", "null")] {
+      page = ann.get("/overdue?limit=1&from={from}")
+      expect page.int_at("updates.size") == if package == "" { 0 } else { 1 }
+      expect package == "" or page.text_at("updates.0.package") == package
+      expect page.json_at("next") == next and page.int_at("overdue.total") == 3
+      expect page.text_at("without_fix.findings.0.package") == "zip"
+    }
+
+    queries = ["limit=200", "limit=0", "limit=201", "from=-1"]
+    expect queries.map(query => ann.get("/overdue?{query}").status()) == [200, 400, 400, 400]
+  })
+}
+
 test "a finding leaves the list when it closes, and while it's excepted" with scenarios {
   with_overdue_findings((scanner, ann) => {
     _ = submit(scanner, now(), ["web ssl", "db ssl"])

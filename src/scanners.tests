@@ -127,3 +127,18 @@ test "two new scanners that report at once keep each other's findings open" with
     expect is_on_anns_list() and not has_ever_closed()
   })
 }
+
+test "two ecosystems' packages of one name are one package, unless a prefix keeps them apart"
+    with scenarios {
+  with_scanners((system, libraries, today) => {
+    package = each("npm:tar", "tar")
+    _ = submit(libraries, today - 24h * 40, ["web *", "web {package} CVE-1 high 6.2.1"])
+    _ = submit(system, today - 24h, ["web *", "web tar"])
+    if package == "tar" {
+      expect is_closed_as_of(today - 24h)
+    } else {
+      expect the_finding().text_at("status") == "overdue"
+      expect admin().get("/overdue").text_at("updates.0.package") == "npm:tar"
+    }
+  })
+}

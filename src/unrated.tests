@@ -2,7 +2,8 @@
 import tasks
 import server/scenarios { TestClient, kill, start }
 import ./scenes {
-  admin, column, findings_and_histories, overdue_for, report, submit, with_anns_machines,
+  admin, column, findings_and_histories, flawed, overdue_for, report, report_of_copies, submit,
+  with_anns_machines,
 }
 
 const rated = "web-1 openssl CVE-1 high 3.0.13"
@@ -179,5 +180,33 @@ test "the scanner whose unknown reopens a finding can close it by leaving its pa
     _ = submit(other, today - 24h * 9, [unknown])
     expect shown("status") == "overdue"
     expect submit(other, today - 24h, ["web-1 *"]).int_at("counts.closed") == 1
+  })
+}
+
+test "an unknown leaves the installed version and the fix as they were last rated" with scenarios {
+  with_anns_machines((scanner, _, today) => {
+    for (days, seen) in [
+      (40, flawed("3.0.2", "3.0.13")),
+      (1, flawed("3.0.13", "3.0.14", "unknown")),
+    ] {
+      expect scanner.post("/reports", report_of_copies(today - 24h * days, [seen])).status() == 201
+    }
+
+    expect ["status", "installed", "fixed_in", "last_seen"].map(field => shown(field))
+      == ["overdue", "3.0.2", "3.0.13", "{today - 24h * 40}"]
+  })
+}
+
+test "a late unknown reopens nothing if its own scanner has since left the package out"
+    with scenarios {
+  with_anns_machines((scanner, _, today) => {
+    (other, is_left_out) = (scenes.signed_in("other", "scanner"), each(false, true))
+    expect after_scans(scanner, today, [(60, rated), (50, clean)]) == ("closed", 60)
+    if is_left_out { _ = submit(other, today - 24h * 5, ["web-1 *"]) }
+    receipt = submit(other, today - 24h * 40, [unknown])
+    expect receipt.int_at("counts.returned") == if is_left_out { 0 } else { 1 }
+    expect receipt.int_at("counts.skipped") == 1
+    expect shown("status") == if is_left_out { "closed" } else { "overdue" }
+    expect shown("first_seen") == "{today - 24h * 60}"
   })
 }
