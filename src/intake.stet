@@ -1,12 +1,13 @@
 // Matching a scan to the findings that earlier ones left.
 import ./coverage
-import ./finding { Finding, Sighting }
+import ./finding { Finding }
 import ./history { Change, Event, Returned, Source }
 import ./matching { after_check, sees, unrated_after }
 import ./names { MachineName }
 import ./risk { Policy }
 import ./scan { MachineScan, Scan }
 import ./scanners { Scanner, Sender }
+import ./sightings { Sighting }
 import ./state { FindingKey, Receipt, State, Tally, finding_id, unknown_machine }
 import ./unrated { Unrated }
 

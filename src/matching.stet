@@ -1,11 +1,12 @@
 // What a report has to do to the stored findings, for intake.stet's claims. None of this runs, and
 // it doesn't call the code that it judges.
 import ./coverage { Pages }
-import ./finding { Finding, Sighting }
+import ./finding { Finding }
 import ./names { MachineName }
 import ./risk { Period }
 import ./scan { MachineScan, Scan }
 import ./scanners { Scanner, Sender }
+import ./sightings { Sighting }
 import ./state { FindingKey, State }
 import ./unrated { Unrated }
 

@@ -2,8 +2,8 @@
 import codec
 import json { Json }
 import sha256
-import ./finding { Sighting }
 import ./names { MachineName, PackageName, Vulnerability }
+import ./sightings { Sighting }
 import ./spellings { Rating, SentFix, fix_of }
 import ./versions { Version }
 
@@ -176,7 +176,7 @@ fn merged_problem(
   claim (result.package, result.vulnerability) == flaw and result.is_merged_from(entries)
 
   copies = repeats.map(problem => problem.sighting)
-  sighting = finding.combined(copies)
+  sighting = sightings.combined(copies)
   prove every seen: Sighting { is_said(entries, flaw, seen) == copies.has(seen) }
   prove sighting.has_fix_for(seen => is_said(entries, flaw, seen))
   Problem { package: flaw.0, vulnerability: flaw.1, sighting }

@@ -1,5 +1,5 @@
 import bytes
-import ./finding { Sighting }
+import ./sightings { Sighting }
 
 const seen = Moment.epoch()
 const high = Finding(seen, Sighting { severity: :high, installed: "1.0", fixed_in: none })

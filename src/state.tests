@@ -5,9 +5,9 @@ import ./access { Role }
 import ./coverage { Coverage }
 import ./days { on_day }
 import ./exception_request { Action, Decision, Terms }
-import ./finding { Sighting }
 import ./history { Event, Source }
 import ./scanners { Scanner }
+import ./sightings { Sighting }
 
 const web = MachineName("web")
 const flaw: FindingKey = (web, "ssl", Vulnerability("CVE-1"))
