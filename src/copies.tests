@@ -1,7 +1,7 @@
 // Reports that list several installed copies of one package.
 import ./days { on_day }
 import ./drawn_reports { key_of, receive_checked }
-import ./intake { id_for }
+import ./report_id
 import ./risk { Severity }
 import ./scan { Scan, SentMachine, SentPackage, SentProblem, SentReport }
 import ./spellings { SentFix }
@@ -58,6 +58,6 @@ test "each report of several copies is a repeat when it's sent again, even after
 
   for copies in reports {
     sent = scan_of_copies(copies)
-    expect state.reports.has(id_for(state, sent, sent.id()))
+    expect state.reports.has(report_id.choose(state, sent, report_id.usual(sent)))
   }
 }

@@ -4,6 +4,7 @@ import ./access { Role }
 import ./days { on_day }
 import ./intake
 import ./names { MachineName, Vulnerability }
+import ./report_id
 import ./risk { Severity }
 import ./scan { Scan, SentMachine, SentPackage, SentProblem, SentReport }
 import ./state { FindingKey, State }
@@ -47,7 +48,8 @@ pub fn scan_of(drawn: Drawn) -> Scan {
 // Receives a report, and expects the store's rules to allow it.
 pub fn receive_checked(edit state: State, sent: Scan, by: Str) {
   before = copy state
-  _ = intake.receive(edit state, intake.id_for(state, sent, sent.id()), sent, by, on_day(20))
+  id = report_id.choose(state, sent, report_id.usual(sent))
+  _ = intake.receive(edit state, id, sent, by, on_day(20))
   var tx = saved_state.fake_tx("scanner", on_day(20), Role.scanner.number)
   saved_state.run_rules(before, state, edit tx)
   expect tx.broken_rule is none

@@ -4,6 +4,7 @@ import ./finding { Finding }
 import ./history { Change, Event, Returned, Source }
 import ./matching { after_check, sees, unrated_after }
 import ./names { MachineName }
+import ./report_id
 import ./risk { Policy }
 import ./scan { MachineScan, Scan }
 import ./scanners { Scanner, Sender }
@@ -11,17 +12,8 @@ import ./sightings { Sighting }
 import ./state { FindingKey, Receipt, State, Tally, finding_id, unknown_machine }
 import ./unrated { Unrated }
 
-// A report takes its second id if the one with its usual id may have lacked its newer copies. If an
-// earlier release received that one, it may have been this very report, so this is its repeat.
-pub fn id_for(state: State, scan: Scan, usual_id: Str) -> Text {
-  claim result == usual_id or result == scan.second_id()
-
-  taken_with = state.reports.get(usual_id)?.newer_copies else return usual_id
-  newer = scan.newer_copies()
-  if newer.is_empty() or newer == taken_with { usual_id } else { scan.second_id() }
-}
-
-// Applies a scan and returns true, unless it has been applied before. `id` is from `id_for`.
+// Applies a scan and returns true, unless it has been applied before. `id` is from
+// `report_id.choose`.
 pub fn receive(edit state: State, id: Str, scan: Scan, by: Str, now: Moment) -> Bool {
   claim result == not (old state).reports.has(id)
   claim state.reports.has(id)
@@ -108,7 +100,7 @@ pub fn receive(edit state: State, id: Str, scan: Scan, by: Str, now: Moment) -> 
     scanned_at: scan.at,
     received_at: now,
     tally,
-    newer_copies: scan.newer_copies(),
+    newer_copies: report_id.newer_copies(scan),
   })
 
   true

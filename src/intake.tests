@@ -8,7 +8,7 @@ import ./risk { Severity }
 fn without_repeats(reports: [Drawn]) -> List<Drawn> {
   var ids = Set<Text>(), firsts = List<Drawn>()
   for drawn in reports {
-    id = scan_of(drawn).id()
+    id = report_id.usual(scan_of(drawn))
     if not ids.has(id) { firsts.push(drawn) }
     ids.add(id)
   }

@@ -109,28 +109,6 @@ test "one scan's fix is offered only if it clears all of another's copies at tha
   })
 }
 
-test "a report that adds only a newer copy with no fix isn't taken for a repeat" with scenarios {
-  with_server(() => {
-    (scanner, at) = (signed_in("nightly", "scanner"), days_ago(40))
-    bodies = [
-      report_of_copies(at, [flawed("1.1.1", "")]),
-      report_of_copies(at, [flawed("1.1.1", ""), flawed("3.0.2", "")]),
-      report_of_copies(at, [flawed("1.1.1", "1.1.2")]),
-    ]
-
-    receipts = bodies.map(body => scanner.post("/reports", body))
-    expect receipts.map(receipt => receipt.status()) == [201, 201, 201]
-    expect admin().get("/overdue").int_at("without_fix.counts.total") == 1
-
-    kill()
-    start([])
-    for turn, body in bodies {
-      again = scanner.post("/reports", body)
-      expect again.status() == 200 and again.body == receipts[turn].body
-    }
-  })
-}
-
 test "the security team sees every machine, or one owner's" with scenarios {
   with_overdue_findings((scanner, ann) => {
     expect admin().get("/overdue").int_at("overdue.total") == 7

@@ -3,6 +3,7 @@ import bytes
 import ./days { on_day }
 import ./intake { receive }
 import ./names { MachineName, Vulnerability }
+import ./report_id
 import ./scan { Scan, SentMachine, SentPackage, SentProblem, SentReport }
 import ./state { State }
 
@@ -46,7 +47,7 @@ test "a report writes at most 4 MiB more than it says, however many packages cam
   var before = State {}
   for turn in 0..reports {
     earlier = scan_of_many(5, machines, turn * count, count, is_unrated)
-    _ = receive(edit before, earlier.id(), earlier, "s0", on_day(20))
+    _ = receive(edit before, report_id.usual(earlier), earlier, "s0", on_day(20))
   }
 
   // It's from either scanner, is late or not, and lists nothing, an old package or a new one.
@@ -60,7 +61,7 @@ test "a report writes at most 4 MiB more than it says, however many packages cam
   ] {
     var after = copy before
     small = scan_of_many(day, machines, first, listed, false)
-    _ = receive(edit after, small.id(), small, by, on_day(20))
+    _ = receive(edit after, report_id.usual(small), small, by, on_day(20))
     expect bytes_written(before, after) <= (4 << 20) + 300 * machines
   }
 }

@@ -6,6 +6,7 @@ import server/verbs { Verbs }
 import ./access
 import ./intake
 import ./paging
+import ./report_id
 import ./scan { Scan, SentReport }
 import ./state { database, Receipt, Tally }
 
@@ -57,14 +58,14 @@ fn check_scan_time(at: Moment, now: Moment) {
 // The body is only parsed for a scanner, and outside the change, which other writers wait for.
 fn accept(caller: SignedIn<Text>, request: Request, body: http.Later<SentReport>) -> Response {
   // What's applied is the report that was sent, under its own id.
-  claim before intake.id_for(_, given, usual) {
+  claim before report_id.choose(_, given, usual) {
     any http.Later<SentReport>.read(_) returned report {
-      identical(given, Scan.of(report)) and usual == given.id()
+      identical(given, Scan.of(report)) and usual == report_id.usual(given)
     }
   }
 
   claim before intake.receive(_, given_id, given, _, _) {
-    any intake.id_for(_, named, _) returned chosen {
+    any report_id.choose(_, named, _) returned chosen {
       identical(given, named) and given_id == chosen
     }
   }
@@ -73,12 +74,12 @@ fn accept(caller: SignedIn<Text>, request: Request, body: http.Later<SentReport>
   sent = body.read()
   (scan, usual_id) = request.compute(() => {
     sorted = Scan.of(sent)
-    (sorted, sorted.id())
+    (sorted, report_id.usual(sorted))
   })
 
   database.write(request, caller, (state, tx) => {
     check_scan_time(scan.at, tx.now)
-    id = intake.id_for(state, scan, usual_id)
+    id = report_id.choose(state, scan, usual_id)
     is_new = intake.receive(edit state, id, scan, tx.user_id, tx.now)
     receipt = state.reports.get(id) else panic("a report that was received has a receipt")
     http.json_of(if is_new { 201 } else { 200 }, view(id, receipt))

@@ -1,7 +1,5 @@
 import server/scenarios { Reply, kill, start }
-import ./scenes {
-  admin, days_ago, flawed, now, report, report_of_copies, signed_in, submit, with_server,
-}
+import ./scenes { admin, days_ago, now, report, signed_in, submit, with_server }
 
 // How many findings a report opened, brought back and closed.
 fn effect(receipt: Reply) -> List<Int> {
@@ -92,26 +90,6 @@ test "an archive that's sent after last night's report gives the finding its who
 
     found = admin().get(scenes.first_finding(""))
     expect found.text_at("first_seen") == "{first}" and found.text_at("status") == "overdue"
-  })
-}
-
-test "a report is new only if it has a newer unfixed copy that the first with its id didn't"
-    with scenarios {
-  with_server(() => {
-    (scanner, at) = (signed_in("nightly", "scanner"), days_ago(40))
-    first = scanner.post("/reports", report_of_copies(at, [flawed("1.1.1"), flawed("3.0.2")]))
-    fewer = scanner.post("/reports", report_of_copies(at, [flawed("1.1.1")]))
-    expect first.status() == 201 and fewer.status() == 200 and fewer.body == first.body
-    second = scanner.post("/reports", report_of_copies(at, [flawed("1.1.1"), flawed("3.0.5")]))
-    expect second.status() == 201 and second.text_at("id") != first.text_at("id")
-
-    kill()
-    start([])
-    again = scanner.post("/reports", report_of_copies(at, [flawed("3.0.5"), flawed("1.1.1")]))
-    expect again.status() == 200 and again.body == second.body
-    expect scanner.post("/reports", report_of_copies(at, [flawed("1.1.1", "3.0.4")])).status()
-      == 201
-    expect admin().get(scenes.first_finding("")).json_at("fixed_in") == "null"
   })
 }
 

@@ -1,7 +1,5 @@
 // A report as a scanner sends it, and the one form that every way of writing that report comes to.
-import codec
 import json { Json }
-import sha256
 import ./names { MachineName, PackageName, Vulnerability }
 import ./sightings { Sighting }
 import ./spellings { Rating, SentFix, fix_of }
@@ -115,7 +113,8 @@ pub type Scan { pub readonly at: Moment, pub readonly machines: List<MachineScan
   }
   claim every scanned in @machines { scanned.has_no_repeats() }
 
-Scan is Json
+// report_id.stet hashes this JSON, so a change to it would make old reports look new.
+pub Scan is Json
 
 // A machine or a package may be listed more than once, as when two versions are installed.
 pub fn Scan.of(report: SentReport) -> Scan {
@@ -229,20 +228,3 @@ fn merged(name: MachineName, entries: [SentMachine]) -> MachineScan {
     problems,
   }
 }
-
-// A report is known by what it says, whoever sends it and however it's laid out. Receipts are
-// stored under this id, so a change to Scan's JSON would make old reports look new.
-pub fn Scan.id(self) -> Text { hash(json.encode(self)) }
-
-// The id leaves out each flaw's `newer_copy`, so this tells apart reports that differ only in
-// those. It's empty if the report has none.
-pub fn Scan.newer_copies(self) -> Text {
-  newer =
-    @machines.flat_map(machine => machine.problems.map(problem => problem.sighting.newer_copy))
-  if newer.all(version => version is none) { "" } else { hash(json.encode(newer)) }
-}
-
-// The id that it gets if such a report has taken its usual one.
-pub fn Scan.second_id(self) -> Text { hash("{@id()} {@newer_copies()}") }
-
-fn hash(text: Str) -> Text { codec.hex(sha256.sha256(text)) }

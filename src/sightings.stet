@@ -13,7 +13,8 @@ pub data Sighting {
   newer_copy: Version? = none,
 }
 
-// A report's id is the hash of its JSON, and mustn't change.
+// This JSON is part of a report's id, so it mustn't change. report_id.stet says why a field is left
+// out.
 pub Sighting is Json { skip newer_copy }
 pub Sighting is store.Row
 

@@ -12,6 +12,7 @@ import ./finding { Finding }
 import ./history
 import ./names { MachineName, Name, PackageName, Vulnerability }
 import ./quota
+import ./report_id { NewerCopies }
 import ./risk { Exposure, Policy }
 import ./scanners
 import ./standing { Exception, Reason, Standing }
@@ -87,7 +88,7 @@ pub data Receipt {
   scanned_at: Moment,
   received_at: Moment,
   tally: Tally,
-  newer_copies: Text? = none,  // The report's `Scan.newer_copies`. Earlier releases didn't save it.
+  newer_copies: NewerCopies? = none,  // It's none only if an earlier release saved the receipt.
 }
 
 pub data ReceiptIndexes { received_at: store.Index<Moment>, scanned_at: store.Index<Moment> }
