@@ -1,22 +1,22 @@
 // When each package on each machine was last scanned. A finding is open until this passes its last
 // sighting, so a report that arrives late can't bring back a flaw that a newer scan found fixed.
+//
+// Each query comes twice. Claims use the spec function, such as `last_listed`, since a walk of the
+// table isn't known to return. Code calls `find_last_listed`, which is proved to agree with it.
 import server/store
 import ./names { MachineName, PackageName }
 import ./scan { MachineScan }
 import ./scanners { Scanner }
 import ./state { FindingKey }
 
-// One page of a machine's scans. `packages` has a scan that listed each package, whoever sent it.
+// One chunk of a machine's scans. `packages` has a scan that listed each package, whoever sent it.
 // `all_by` has a scan with `all_packages` by each scanner.
-pub data Coverage {
-  packages: Map<PackageName, Moment> = Map(),
-  all_by: Map<Scanner, Moment> = Map(),
-}
+pub data Chunk { packages: Map<PackageName, Moment> = Map(), all_by: Map<Scanner, Moment> = Map() }
 
-pub Coverage is store.Row {
+pub Chunk is store.Row {
   version = 2
-  fn upgrade(take old: CoverageV1) -> Coverage {
-    Coverage {
+  fn upgrade(take old: ChunkV1) -> Chunk {
+    Chunk {
       packages: old.packages,
       all_by: match old.all_at {
         some(at) => Map.of_pairs([(scanners.unrecorded, at)])
@@ -27,62 +27,65 @@ pub Coverage is store.Row {
 }
 
 // Earlier releases didn't record who had scanned all of the packages.
-data CoverageV1 { all_at: Moment? = none, packages: Map<PackageName, Moment> = Map() }
-pub CoverageV1 is store.Row
+data ChunkV1 { all_at: Moment? = none, packages: Map<PackageName, Moment> = Map() }
+pub ChunkV1 is store.Row
 
 // A change saves the whole of each row that it touches, so a machine's scans are kept in numbered
-// pages, and each scan writes just one. The newest time on any of the pages counts.
-pub type Pages = store.Table<PageKey, Coverage>
-pub type PageKey = (MachineName, Int)
+// chunks, and each scan writes just one. The newest time in any of the chunks counts.
+pub type Coverage = store.Table<ChunkKey, Chunk>
+pub type ChunkKey = (MachineName, Int)
 
-// Earlier releases kept one row for each machine.
-pub fn first_page(machine: MachineName) -> PageKey? { (machine, 0) }
+// Only for upgrades. Earlier releases kept one row for each machine, which becomes its first chunk.
+pub fn upgrade_key(machine: MachineName) -> ChunkKey? { (machine, 0) }
 
 fn newest(known: Moment?, at: Moment) -> Moment {
   if known is some(other) { max(other, at) } else { at }
 }
 
-fn newest_on(pages: Pages, machine: MachineName, time_on: pure fn(Coverage) -> Moment?) -> Moment? {
-  claim is_newest_on(pages, machine, time_on, result)
+fn find_last_in(
+  chunks: Coverage,
+  machine: MachineName,
+  time_in: pure fn(Chunk) -> Moment?,
+) -> Moment? {
+  claim is_last_in(chunks, machine, time_in, result)
 
   var found: Moment? = none
-  for row in pages.all().under(machine) {
-    invariant found is none or any key: PageKey {
-      key.0 == machine and pages.row(key) is some(page) and time_on(page) == found
+  for row in chunks.all().under(machine) {
+    invariant found is none or any key: ChunkKey {
+      key.0 == machine and chunks.row(key) is some(chunk) and time_in(chunk) == found
     }
 
-    invariant every key: PageKey {
+    invariant every key: ChunkKey {
       if key.0 == machine
-          and pages.row(key) is some(page)
+          and chunks.row(key) is some(chunk)
           and not _rest.rows_left().has(key)
-          and time_on(page) is some(at) {
+          and time_in(chunk) is some(at) {
         found is some(last) and at <= last
       }
     }
 
-    if row.read(time_on) is some(at) { found = newest(found, at) }
+    if row.read(time_in) is some(at) { found = newest(found, at) }
   }
 
   found
 }
 
-spec fn is_newest_on(
-  pages: Pages,
+spec fn is_last_in(
+  chunks: Coverage,
   machine: MachineName,
-  time_on: fn(Coverage) -> Moment?,
+  time_in: fn(Chunk) -> Moment?,
   found: Moment?,
 ) -> Bool {
-  (found is none or any key: PageKey {
-    key.0 == machine and pages.row(key) is some(page) and time_on(page) == found
+  (found is none or any key: ChunkKey {
+    key.0 == machine and chunks.row(key) is some(chunk) and time_in(chunk) == found
   })
-    and every key: PageKey {
-      if key.0 == machine and pages.row(key) is some(page) and time_on(page) is some(at) {
+    and every key: ChunkKey {
+      if key.0 == machine and chunks.row(key) is some(chunk) and time_in(chunk) is some(at) {
         found is some(last) and at <= last
       }
     }
 }
 
-// Claims use the `last_` functions, since a walk of the table isn't known to return.
 spec fn latest(times: [Moment]) -> Moment? {
   claim result is not some(last) or times.has(last)
   claim every at in times { result is some(last) and at <= last }
@@ -91,54 +94,59 @@ spec fn latest(times: [Moment]) -> Moment? {
   max(latest(times[..times.size - 1]) else at, at)
 }
 
-spec fn last_on(pages: Pages, machine: MachineName, time_on: fn(Coverage) -> Moment?) -> Moment? {
-  claim is_newest_on(pages, machine, time_on, result)
+spec fn last_in(chunks: Coverage, machine: MachineName, time_in: fn(Chunk) -> Moment?) -> Moment? {
+  claim is_last_in(chunks, machine, time_in, result)
 
-  latest(pages.entries()
-    .filter_map(((key, page)) => if key.0 == machine { time_on(page) } else { none }))
+  latest(chunks.entries()
+    .filter_map(((key, chunk)) => if key.0 == machine { time_in(chunk) } else { none }))
 }
 
 // The newest scan that listed the package.
-pub spec fn last_listed(pages: Pages, machine: MachineName, package: PackageName) -> Moment? {
+pub spec fn last_listed(chunks: Coverage, machine: MachineName, package: PackageName) -> Moment? {
   opaque
 
-  claim is_newest_on(pages, machine, page => page.packages.get(package), result)
+  claim is_last_in(chunks, machine, chunk => chunk.packages.get(package), result)
 
-  last_on(pages, machine, page => page.packages.get(package))
+  last_in(chunks, machine, chunk => chunk.packages.get(package))
+}
+
+fn find_last_listed(chunks: Coverage, machine: MachineName, package: PackageName) -> Moment? {
+  claim result == last_listed(chunks, machine, package)
+
+  find_last_in(chunks, machine, chunk => chunk.packages.get(package))
 }
 
 // The scanner's newest scan of all packages.
-pub spec fn last_all(pages: Pages, machine: MachineName, scanner: Scanner) -> Moment? {
+pub spec fn last_all(chunks: Coverage, machine: MachineName, scanner: Scanner) -> Moment? {
   opaque
 
-  claim is_newest_on(pages, machine, page => page.all_by.get(scanner), result)
+  claim is_last_in(chunks, machine, chunk => chunk.all_by.get(scanner), result)
 
-  last_on(pages, machine, page => page.all_by.get(scanner))
+  last_in(chunks, machine, chunk => chunk.all_by.get(scanner))
 }
 
-fn listed_at(pages: Pages, machine: MachineName, package: PackageName) -> Moment? {
-  claim result == last_listed(pages, machine, package)
+pub fn find_last_all(chunks: Coverage, machine: MachineName, scanner: Scanner) -> Moment? {
+  claim result == last_all(chunks, machine, scanner)
 
-  newest_on(pages, machine, page => page.packages.get(package))
-}
-
-pub fn all_at(pages: Pages, machine: MachineName, scanner: Scanner) -> Moment? {
-  claim result == last_all(pages, machine, scanner)
-
-  newest_on(pages, machine, page => page.all_by.get(scanner))
+  find_last_in(chunks, machine, chunk => chunk.all_by.get(scanner))
 }
 
 // A scan that's on record for this time covers a finding in the package, given who has reported it.
-spec fn Coverage.covers_at(self, package: PackageName, reporters: [Scanner], at: Moment) -> Bool {
+spec fn Chunk.has_covering_scan(
+  self,
+  package: PackageName,
+  reporters: [Scanner],
+  at: Moment,
+) -> Bool {
   @packages.get(package) == at or any scanner: Scanner {
     @all_by.get(scanner) == at and (reporters.is_empty() or reporters.has(scanner))
   }
 }
 
-fn Coverage.checked_at(self, package: PackageName, reporters: [Scanner]) -> Moment? {
-  claim result is not some(at) or @covers_at(package, reporters, at)
+fn Chunk.newest_covering(self, package: PackageName, reporters: [Scanner]) -> Moment? {
+  claim result is not some(at) or @has_covering_scan(package, reporters, at)
   claim every at: Moment {
-    if @covers_at(package, reporters, at) { result is some(last) and at <= last }
+    if @has_covering_scan(package, reporters, at) { result is some(last) and at <= last }
   }
 
   var checked = @packages.get(package)
@@ -159,38 +167,38 @@ fn Coverage.checked_at(self, package: PackageName, reporters: [Scanner]) -> Mome
   checked
 }
 
-// The same, of the newest scans on all of a machine's pages.
-pub spec fn covers_at(pages: Pages, key: FindingKey, reporters: [Scanner], at: Moment) -> Bool {
-  last_listed(pages, key.0, key.1) == at or any scanner: Scanner {
-    last_all(pages, key.0, scanner) == at and (reporters.is_empty() or reporters.has(scanner))
+// One of the newest scans on record for the machine was made at this time, and covers the finding.
+pub spec fn covers_at(chunks: Coverage, key: FindingKey, reporters: [Scanner], at: Moment) -> Bool {
+  last_listed(chunks, key.0, key.1) == at or any scanner: Scanner {
+    last_all(chunks, key.0, scanner) == at and (reporters.is_empty() or reporters.has(scanner))
   }
 }
 
 // The newest scan that covers a finding.
-pub spec fn last_checked(pages: Pages, key: FindingKey, reporters: List<Scanner>) -> Moment? {
+pub spec fn last_checked(chunks: Coverage, key: FindingKey, reporters: List<Scanner>) -> Moment? {
   opaque
 
-  claim result is not some(at) or covers_at(pages, key, reporters, at)
+  claim result is not some(at) or covers_at(chunks, key, reporters, at)
   claim every at: Moment {
-    if covers_at(pages, key, reporters, at) { result is some(last) and at <= last }
+    if covers_at(chunks, key, reporters, at) { result is some(last) and at <= last }
   }
 
-  found = last_on(pages, key.0, page => page.checked_at(key.1, reporters))
+  found = last_in(chunks, key.0, chunk => chunk.newest_covering(key.1, reporters))
   prove every scanner: Scanner {
-    if last_all(pages, key.0, scanner) is some(at)
+    if last_all(chunks, key.0, scanner) is some(at)
         and (reporters.is_empty() or reporters.has(scanner)) {
-      covers_at(pages, key, reporters, at) and found is some(last) and at <= last
+      covers_at(chunks, key, reporters, at) and found is some(last) and at <= last
     }
   }
 
-  prove every other: PageKey {
+  prove every other: ChunkKey {
     every scanner: Scanner {
       if other.0 == key.0
-          and pages.row(other) is some(page)
+          and chunks.row(other) is some(chunk)
           and found is some(at)
-          and page.all_by.get(scanner) == at
+          and chunk.all_by.get(scanner) == at
           and (reporters.is_empty() or reporters.has(scanner)) {
-        last_all(pages, key.0, scanner) == at
+        last_all(chunks, key.0, scanner) == at
       }
     }
   }
@@ -198,16 +206,16 @@ pub spec fn last_checked(pages: Pages, key: FindingKey, reporters: List<Scanner>
   found
 }
 
-pub fn checked_at(pages: Pages, key: FindingKey, reporters: List<Scanner>) -> Moment? {
-  claim result == last_checked(pages, key, reporters)
+pub fn find_last_checked(chunks: Coverage, key: FindingKey, reporters: List<Scanner>) -> Moment? {
+  claim result == last_checked(chunks, key, reporters)
 
-  newest_on(pages, key.0, page => page.checked_at(key.1, reporters))
+  find_last_in(chunks, key.0, chunk => chunk.newest_covering(key.1, reporters))
 }
 
 // The machine has this scan as well as those that it had before.
 pub spec fn follows(
-  after: Pages,
-  before: Pages,
+  after: Coverage,
+  before: Coverage,
   at: Moment,
   scanner: Scanner,
   scanned: MachineScan,
@@ -225,7 +233,7 @@ pub spec fn follows(
 }
 
 // The two agree about every scan of the machine.
-pub spec fn is_same_for(machine: MachineName, after: Pages, before: Pages) -> Bool {
+pub spec fn is_same_for(machine: MachineName, after: Coverage, before: Coverage) -> Bool {
   (every package: PackageName {
     last_listed(after, machine, package) == last_listed(before, machine, package)
   })
@@ -240,8 +248,8 @@ pub spec fn is_same_for(machine: MachineName, after: Pages, before: Pages) -> Bo
     }
 }
 
-proof fn other_machines_are_the_same(after: Pages, before: Pages, machine: MachineName) {
-  require every key: PageKey {
+proof fn other_machines_are_the_same(after: Coverage, before: Coverage, machine: MachineName) {
+  require every key: ChunkKey {
     key.0 != machine or identical(after.row(key), before.row(key))
   }
 
@@ -251,90 +259,91 @@ proof fn other_machines_are_the_same(after: Pages, before: Pages, machine: Machi
 // The most bytes of other scans' packages that one report saves again, on all of its machines.
 pub const max_carried = 4 << 20
 
-// The most that a package takes on a page, besides its name.
+// The most that a package takes in a chunk, besides its name.
 const entry_bytes = 12
 
-// Records a scan by writing one page, with at most `room` bytes of packages that it doesn't list.
-pub fn add(edit pages: Pages, at: Moment, scanner: Scanner, scanned: MachineScan, room: Int) {
-  claim follows(pages, old pages, at, scanner, scanned)
+// Records a scan by writing one chunk, with at most `room` bytes of packages that it doesn't list.
+pub fn add(edit chunks: Coverage, at: Moment, scanner: Scanner, scanned: MachineScan, room: Int) {
+  claim follows(chunks, old chunks, at, scanner, scanned)
   claim every other: MachineName {
-    other == scanned.name or is_same_for(other, pages, old pages)
+    other == scanned.name or is_same_for(other, chunks, old chunks)
   }
 
-  (key, kept) = page_for(pages, at, scanned, room)
-  pages.put(key, kept.with_scan(at, scanner, scanned))
+  (key, kept) = chunk_for(chunks, at, scanned, room)
+  chunks.put(key, kept.with_scan(at, scanner, scanned))
   prove every other: MachineName {
-    if other != scanned.name { is_same_for(other, pages, old pages) }
+    if other != scanned.name { is_same_for(other, chunks, old chunks) }
   } by {
-    other_machines_are_the_same(pages, old pages, other)
+    other_machines_are_the_same(chunks, old chunks, other)
   }
 
-  prove every other: PageKey {
-    other == key or identical(pages.row(other), (old pages).row(other))
+  prove every other: ChunkKey {
+    other == key or identical(chunks.row(other), (old chunks).row(other))
   }
 }
 
-// It has all of the page's times, apart from some that the scan or another page has replaced.
-spec fn Coverage.keeps(
+// It has all of the chunk's times, apart from some that the scan or another chunk has replaced.
+spec fn Chunk.keeps(
   self,
-  page: Coverage,
-  pages: Pages,
+  chunk: Chunk,
+  chunks: Coverage,
   at: Moment,
   scanned: MachineScan,
 ) -> Bool {
-  identical(@all_by, page.all_by) and every package: PackageName {
-    @packages.get(package) == page.packages.get(package)
+  identical(@all_by, chunk.all_by) and every package: PackageName {
+    @packages.get(package) == chunk.packages.get(package)
       or (@packages.get(package) is none
-        and page.packages.get(package) is some(seen)
+        and chunk.packages.get(package) is some(seen)
         and ((scanned.packages.has(package) and seen <= at)
-          or last_listed(pages, scanned.name, package) != seen))
+          or last_listed(chunks, scanned.name, package) != seen))
   }
 }
 
-// A scan takes over the last page that has no more than `room` bytes of other packages to keep, and
-// starts a new one if there's none.
-fn page_for(pages: Pages, at: Moment, scanned: MachineScan, room: Int) -> (PageKey, Coverage) {
+// A scan takes over the last chunk that has no more than `room` bytes of other packages to keep,
+// and starts a new one if there's none.
+fn chunk_for(chunks: Coverage, at: Moment, scanned: MachineScan, room: Int) -> (ChunkKey, Chunk) {
   claim result.0.0 == scanned.name
-  claim result.1.keeps(pages.row(result.0) else Coverage {}, pages, at, scanned)
+  claim result.1.keeps(chunks.row(result.0) else Chunk {}, chunks, at, scanned)
 
   listed = Set.of(scanned.packages)
-  for row in pages.all().under(scanned.name).reversed() {
-    kept = row.read(page => page.still_needed(pages, scanned.name, at, listed, room)) else continue
+  for row in chunks.all().under(scanned.name).reversed() {
+    kept =
+      row.read(chunk => chunk.still_needed(chunks, scanned.name, at, listed, room)) else continue
     return (row.key(), kept)
   }
 
-  key: PageKey = (scanned.name, pages.count_under(scanned.name))
-  if pages.has(key) {
-    panic("a machine's pages are numbered from 0, and never removed")
+  key: ChunkKey = (scanned.name, chunks.count_under(scanned.name))
+  if chunks.has(key) {
+    panic("a machine's chunks are numbered from 0, and never removed")
   }
 
-  (key, Coverage {})
+  (key, Chunk {})
 }
 
-// The page without the times that this scan or another page has replaced, or none if the packages
+// The chunk without the times that this scan or another chunk has replaced, or none if the packages
 // that the scan doesn't list would still take over `room` bytes.
-fn Coverage.still_needed(
+fn Chunk.still_needed(
   self,
-  pages: Pages,
+  chunks: Coverage,
   machine: MachineName,
   at: Moment,
   listed: Set<PackageName>,
   room: Int,
-) -> Coverage? {
+) -> Chunk? {
   claim if result is some(kept) {
     identical(kept.all_by, @all_by) and every package: PackageName {
       kept.packages.get(package) == @packages.get(package)
         or (kept.packages.get(package) is none
           and @packages.get(package) is some(seen)
           and ((listed.has(package) and seen <= at)
-            or last_listed(pages, machine, package) != seen))
+            or last_listed(chunks, machine, package) != seen))
     }
   }
 
-  var kept = Coverage { all_by: @all_by }, carried = 0
+  var kept = Chunk { all_by: @all_by }, carried = 0
   for package, seen in @packages {
     is_listed = listed.has(package)
-    if (is_listed and seen <= at) or listed_at(pages, machine, package) != seen { continue }
+    if (is_listed and seen <= at) or find_last_listed(chunks, machine, package) != seen { continue }
     if not is_listed { carried += package.size + entry_bytes }
     if carried > room { return none }
     kept.packages[package] = seen
@@ -344,7 +353,7 @@ fn Coverage.still_needed(
 }
 
 // A scan of all packages keeps its list too, since that covers the other scanners' findings.
-fn Coverage.with_scan(take self, at: Moment, scanner: Scanner, scanned: MachineScan) -> Coverage {
+fn Chunk.with_scan(take self, at: Moment, scanner: Scanner, scanned: MachineScan) -> Chunk {
   claim every package: PackageName {
     was = (old self).packages.get(package)
     result.packages.get(package)
@@ -357,20 +366,23 @@ fn Coverage.with_scan(take self, at: Moment, scanner: Scanner, scanned: MachineS
       == if scanned.all_packages and other == scanner { some(max(was else at, at)) } else { was }
   }
 
-  var page = self
-  if scanned.all_packages { page.all_by[scanner] = newest(page.all_by.get(scanner), at) }
-  for package in scanned.packages {
-    page.packages[package] = newest(page.packages.get(package), at)
+  var chunk = self
+  if scanned.all_packages {
+    chunk.all_by[scanner] = newest(chunk.all_by.get(scanner), at)
   }
 
-  page
+  for package in scanned.packages {
+    chunk.packages[package] = newest(chunk.packages.get(package), at)
+  }
+
+  chunk
 }
 
 // A scan counts for a finding just if it lists the package, or is of all packages and by one of the
 // finding's scanners.
 pub proof fn moves_only_for_what_it_covers(
-  after: Pages,
-  before: Pages,
+  after: Coverage,
+  before: Coverage,
   at: Moment,
   scanner: Scanner,
   scanned: MachineScan,

@@ -194,7 +194,7 @@ fn apply(
 fn reporters_for(state: State, machine: MachineName, at: Moment, sender: Sender) -> List<Scanner> {
   claim result == matching.senders_of(state, machine, at, sender)
 
-  if coverage.all_at(state.coverage, machine, scanners.unrecorded) is some(scanned_at)
+  if coverage.find_last_all(state.coverage, machine, scanners.unrecorded) is some(scanned_at)
       and at < scanned_at {
     receipts = state.reports.all_with_key(it => it.scanned_at, scanned_at).values()
     if receipts.all(receipt => receipt.scanner == sender.id) {
@@ -296,7 +296,7 @@ fn reopening(state: State, at: Moment, reporters: [Scanner], key: FindingKey) ->
   if not keeps_age { return none }
 
   back = known.reopened().reported_by(reporters)
-  checked = coverage.checked_at(state.coverage, key, back.reporters) else at
+  checked = coverage.find_last_checked(state.coverage, key, back.reporters) else at
   if checked > max(run?.last_seen else at, at) { none } else { back }
 }
 
@@ -368,7 +368,7 @@ fn end_unrated(edit state: State, machine: MachineName) {
   for key in state.unrated.all_with_key(it => it.listed_on, machine).keys() {
     found = state.findings.get(key) else continue
     run = state.unrated.get(key) else panic("an index has only stored rows")
-    if coverage.checked_at(state.coverage, key, found.reporters) is some(at)
+    if coverage.find_last_checked(state.coverage, key, found.reporters) is some(at)
         and at > run.last_seen {
       state.unrated.put(key, Unrated { ..run, ended_at: at })
     }
@@ -403,7 +403,7 @@ fn close_unseen(edit state: State, machine: MachineName, source: Source, edit ta
     }
 
     known = state.findings.get(key) else panic("an index has only stored rows")
-    at = coverage.checked_at(state.coverage, key, known.reporters)
+    at = coverage.find_last_checked(state.coverage, key, known.reporters)
       else panic("a scan covers every place where it sees a flaw")
     checked = known.checked(at)
     if checked.is_open() { continue }

@@ -1,6 +1,6 @@
 // What a report has to do to the stored findings, for intake.stet's claims. None of this runs, and
 // it doesn't call the code that it judges.
-import ./coverage { Pages }
+import ./coverage { Coverage }
 import ./finding { Finding }
 import ./names { MachineName }
 import ./risk { Period }
@@ -103,7 +103,7 @@ pub spec fn is_applied_to(
 // covers it, now that `senders` have reported it, is later than the last to list it.
 pub spec fn is_back(
   before: State,
-  covered: Pages,
+  covered: Coverage,
   at: Moment,
   senders: [Scanner],
   key: FindingKey,
@@ -135,7 +135,7 @@ pub spec fn is_reopened(was: Finding?, now: Finding?, senders: [Scanner]) -> Boo
 
 pub proof fn reopened_stays_open(
   before: State,
-  covered: Pages,
+  covered: Coverage,
   at: Moment,
   senders: [Scanner],
   key: FindingKey,
@@ -152,7 +152,7 @@ pub proof fn reopened_stays_open(
 // An open finding closes as of the newest scan that covers it, if that's after its last sighting.
 pub spec fn after_check(
   row: Finding?,
-  covered: Pages,
+  covered: Coverage,
   key: FindingKey,
   unrated_at: Moment?,
 ) -> Finding? {

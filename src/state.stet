@@ -105,7 +105,7 @@ pub type State {
   pub keys: store.Table<Text, AccessKey, store.InMemory, KeyIndexes> = store.Table(),
   pub machines: store.Table<MachineName, Machine> = store.Table(),
   pub scanners: scanners.Numbers = store.Table(),
-  pub coverage: coverage.Pages = store.Table(),
+  pub coverage: coverage.Coverage = store.Table(),
   pub findings: store.Table<FindingKey, Finding, store.InMemory, FindingIndexes> = store.Table(),
   pub exceptions: store.Table<FindingKey, Exception> = store.Table(),
   pub events: history.Events = store.Table(),
@@ -119,7 +119,7 @@ pub type State {
   pub unrated: store.Table<FindingKey, Unrated, store.InMemory, UnratedIndexes> = store.Table(),
 }
 
-pub State is store.Tables { coverage as store.key_version(2, by: coverage.first_page) }
+pub State is store.Tables { coverage as store.key_version(2, by: coverage.upgrade_key) }
 
 pub const database = saved_state.Database<State>.new()
 
@@ -188,7 +188,7 @@ pub State is saved_state.Stored {
       keys,
       machines,
       scanners: numbers,
-      coverage: pages,
+      coverage: chunks,
       findings,
       exceptions,
       events,
@@ -214,7 +214,7 @@ pub State is saved_state.Stored {
     is_new_report =
       access.allows(tx.role, :submit_reports) and reports.size() > before.reports.size()
     by_report = findings.all_changes(before.findings, (_, _, _) => is_new_report)
-      and pages.all_changes(before.coverage, (_, _, _) => is_new_report)
+      and chunks.all_changes(before.coverage, (_, _, _) => is_new_report)
       and runs.all_changes(before.unrated, (_, _, _) => is_new_report)
     tx.guard_rule("only a scanner's new report changes findings", by_report)
 
@@ -226,7 +226,7 @@ pub State is saved_state.Stored {
       found = now else return false
       found.closed_at is none
         or found.closed_at == was?.closed_at
-        or coverage.checked_at(pages, key, found.reporters) == found.closed_at
+        or coverage.find_last_checked(chunks, key, found.reporters) == found.closed_at
     })
 
     kept_closing = tx.keeps_rule("a finding ends only by a later scan of its place", closed_by_scan)

@@ -2,7 +2,7 @@
 // would notice if a rule were weakened or removed.
 import bytes
 import ./access { Role }
-import ./coverage { Coverage }
+import ./coverage { Chunk }
 import ./days { on_day }
 import ./exception_request { Action, Decision, Terms }
 import ./history { Event, Source }
@@ -71,7 +71,7 @@ test "only a scanner's new report changes findings" {
   seen_again = Finding { ..Finding(on_day(0), high), last_seen: on_day(1) }
   expect allowed_in_report(with_finding(), state => state.findings.put(flaw, seen_again))
   expect allowed(with_finding(), state => state.findings.put(flaw, seen_again)).is_empty()
-  expect allowed(with_finding(), state => state.coverage.put((web, 0), Coverage {})).is_empty()
+  expect allowed(with_finding(), state => state.coverage.put((web, 0), Chunk {})).is_empty()
   expect allowed(with_finding(), state => see_unrated(edit state, 1)).is_empty()
 }
 
@@ -87,7 +87,7 @@ test "a scanner is numbered by a new report, for good" {
 
 fn close_after_scan_of(edit state: State, package: Str, day: Int) {
   state.findings.put(flaw, Finding(on_day(0), high).checked(on_day(5)))
-  state.coverage.put((web, 0), Coverage {
+  state.coverage.put((web, 0), Chunk {
     packages: Map.of_pairs([(PackageName(package), on_day(day))]),
   })
 }
@@ -114,7 +114,7 @@ test "a scan of all packages ends only its own scanner's findings, and old ones"
   found = Finding { ..Finding(on_day(0), high), reporters }
   is_allowed = allowed_in_report(with_finding(found), state => {
     state.findings.put(flaw, found.checked(on_day(5)))
-    state.coverage.put((web, 0), Coverage { all_by: Map.of_pairs([(Scanner(1), on_day(5))]) })
+    state.coverage.put((web, 0), Chunk { all_by: Map.of_pairs([(Scanner(1), on_day(5))]) })
   })
 
   expect is_allowed == (reporters != [Scanner(2)])
