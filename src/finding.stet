@@ -98,6 +98,11 @@ pub fn Finding.reported_by(take self, senders: [Scanner]) -> Finding {
 
 pub fn Finding.is_open(self) -> Bool { @closed_at is none }
 
+// Whether it's closed, and a sighting at this time is soon enough after that to keep its age.
+pub fn Finding.is_back_in_time(self, at: Moment, return_period: Period) -> Bool {
+  @closed_at is some(closed) and closed <= at and at - closed <= return_period
+}
+
 pub fn Finding.reopened(self) -> Finding {
   Finding { ..self, closed_at: none, returns: @returns + 1 }
 }
@@ -170,7 +175,7 @@ pub fn Finding.seen(self, at: Moment, sighting: Sighting, return_period: Period)
 
   if @closed_at is some(closed) and at >= closed {
     back = Finding { ..@reopened(), latest: sighting, last_seen: at }
-    if at - closed <= return_period { return back }
+    if @is_back_in_time(at, return_period) { return back }
     return Finding {
       ..back,
       first_seen: at,

@@ -43,10 +43,11 @@ pub fn add(edit events: Events, finding_id: Str, take event: Event) {
   events.insert((finding_id, events.count_under(finding_id)), event)
 }
 
-// What one sighting did to a finding.
+// What one step of a report did to a finding.
 pub fn changes(before: Finding?, after: Finding) -> List<Change> {
   known = before else return [:opened(Opened { severity: after.latest.severity })]
   var found = List<Change>()
+  if known.is_open() and not after.is_open() { found.push(:closed) }
   if after.is_open() and not known.is_open() {
     found.push(:returned(Returned { kept_age: after.first_seen == known.first_seen }))
   }

@@ -1,8 +1,8 @@
 // Matching a scan to the findings that earlier ones left.
 import ./coverage
 import ./finding { Finding }
-import ./history { Change, Event, Returned, Source }
-import ./matching { after_check, sees, unrated_after }
+import ./history { Event, Source }
+import ./matching { after_check, sees }
 import ./names { MachineName }
 import ./report_id
 import ./risk { Policy }
@@ -63,14 +63,17 @@ pub fn receive(edit state: State, id: Str, scan: Scan, by: Str, now: Moment) -> 
   }
 
   if state.reports.has(id) { return false }
-  var tally = Tally {}
-  sender = Sender { id: by, number: scanners.number_of(edit state.scanners, by) }
-  source = Source { by, report: id }
+  var intake = Intake {
+    at: scan.at,
+    sender: Sender { id: by, number: scanners.number_of(edit state.scanners, by) },
+    source: Source { by, report: id },
+  }
+
+  spec sender = intake.sender
   for done, scanned in scan.machines {
     invariant matching.is_applied(old state, state, scan.at, sender, scan.machines[..done])
 
-    room = coverage.max_carried / scan.machines.size
-    apply(edit state, scan.at, sender, scanned, room, source, edit tally)
+    intake.apply(edit state, scanned, room: coverage.max_carried / scan.machines.size)
   }
 
   prove every key: FindingKey {
@@ -99,52 +102,54 @@ pub fn receive(edit state: State, id: Str, scan: Scan, by: Str, now: Moment) -> 
     scanner: by,
     scanned_at: scan.at,
     received_at: now,
-    tally,
+    tally: intake.tally,
     newer_copies: report_id.newer_copies(scan),
   })
 
   true
 }
 
-fn apply(
-  edit state: State,
-  at: Moment,
-  sender: Sender,
-  scanned: MachineScan,
-  room: Int,
-  source: Source,
-  edit tally: Tally,
-) {
+// A new report on its way in, and what it has done so far. `at` is when its scan was made.
+data Intake { at: Moment, sender: Sender, source: Source, tally: Tally = Tally {} }
+
+// Applies the scan of one machine. `room` is its share of `coverage.max_carried`.
+fn Intake.apply(edit self, edit state: State, scanned: MachineScan, room: Int) {
   proved require scanned.has_no_repeats()
   claim if (old state).is_settled() { state.is_settled() }
   claim if (old state).has_every_machine() { state.has_every_machine() }
   claim history.extends(state.events, (old state).events)
   claim every key: FindingKey {
     if key.0 == scanned.name {
-      matching.is_applied_to(old state, state, at, sender, scanned, key)
+      matching.is_applied_to(old state, state, @at, @sender, scanned, key)
     } else {
       matching.is_untouched(old state, state, key)
     }
   }
 
   if not state.machines.has(scanned.name) { state.machines.insert(scanned.name, unknown_machine) }
-  reporters = reporters_for(state, scanned.name, at, sender)
-  coverage.add(edit state.coverage, at, sender.number, scanned, room)
-  record_sightings(edit state, at, reporters, scanned, source, edit tally)
-  spec sighted_state = state
-  reopen_skipped(edit state, at, reporters, scanned, source, edit tally)
+  senders = @senders_on(state, scanned.name)
+
+  // The scan goes on record first, since later steps ask for the newest one that covers a finding.
+  coverage.add(edit state.coverage, @at, @sender.number, scanned, room)
+
+  // Whether a flaw is back with its age depends on its unrated sightings before this scan, so the
+  // findings that it lists come before the runs.
+  @record_rated(edit state, scanned, senders)
+  spec after_rated = state
+  @reopen_unrated(edit state, scanned, senders)
   prove every key: FindingKey {
-    if sees(scanned, key) { state.findings.row(key) == sighted_state.findings.row(key) }
+    if sees(scanned, key) { state.findings.row(key) == after_rated.findings.row(key) }
   }
 
-  record_skipped(edit state, at, scanned)
-  end_unrated(edit state, scanned.name)
+  // Which scans end a run depends on its finding's scanners, which those steps may have added to.
+  unrated.extend_runs(edit state, @at, scanned)
+  unrated.end_runs(edit state, scanned.name)
 
   // `close_unseen` won't close what an unknown has just reopened.
   prove every key: FindingKey {
     if matching.skips(scanned, key)
         and not sees(scanned, key)
-        and matching.is_back(old state, state.coverage, at, reporters, key) {
+        and matching.is_back(old state, state.coverage, @at, senders, key) {
       now = state.findings.row(key)
       after_check(now, state.coverage, key, state.unrated_at(key)) == now
     }
@@ -152,14 +157,15 @@ fn apply(
     matching.reopened_stays_open(
       old state,
       state.coverage,
-      at,
-      reporters,
+      @at,
+      senders,
       key,
       state.findings.row(key),
     )
   }
 
-  close_unseen(edit state, scanned.name, source, edit tally)
+  // Closing comes last, once all that the scan saw is on record, rated or not.
+  @close_unseen(edit state, scanned.name)
   prove every problem in scanned.problems {
     key: FindingKey = (scanned.name, problem.package, problem.vulnerability)
     state.findings.row(key) is some(found)
@@ -167,7 +173,7 @@ fn apply(
         (old state).findings.row(key),
         found,
         (old state).unrated.row(key),
-        at,
+        @at,
         problem.sighting,
         risk.day * state.policy.return_days,
       )
@@ -176,33 +182,56 @@ fn apply(
     prove sees(scanned, key)
     matching.closing_keeps_sighting(
       (old state).findings.row(key),
-      sighted_state.findings.row(key),
+      after_rated.findings.row(key),
       state.findings.row(key),
       (old state).unrated.row(key),
-      at,
+      @at,
       problem.sighting,
       risk.day * state.policy.return_days,
     )
   }
 
-  tally.machines += 1
-  tally.skipped += scanned.skipped.size
+  @tally.machines += 1
+  @tally.problems += scanned.problems.size
+  @tally.skipped += scanned.skipped.size
 }
 
-// A late sighting may be older than a scan of all packages whose scanner wasn't recorded. If the
-// receipts show that to be the same scanner, the sighting counts as the unrecorded one's too.
-fn reporters_for(state: State, machine: MachineName, at: Moment, sender: Sender) -> List<Scanner> {
-  claim result == matching.senders_of(state, machine, at, sender)
+// The scanners that this report's sightings on the machine count for. A late sighting may be older
+// than a scan of all packages whose scanner wasn't recorded. If the receipts show that to be the
+// same scanner, the sighting counts as the unrecorded one's too.
+fn Intake.senders_on(self, state: State, machine: MachineName) -> List<Scanner> {
+  claim result == matching.senders_of(state, machine, @at, @sender)
 
   if coverage.find_last_all(state.coverage, machine, scanners.unrecorded) is some(scanned_at)
-      and at < scanned_at {
+      and @at < scanned_at {
     receipts = state.reports.all_with_key(it => it.scanned_at, scanned_at).values()
-    if receipts.all(receipt => receipt.scanner == sender.id) {
-      return [sender.number, scanners.unrecorded]
+    if receipts.all(receipt => receipt.scanner == @sender.id) {
+      return [@sender.number, scanners.unrecorded]
     }
   }
 
-  [sender.number]
+  [@sender.number]
+}
+
+// Every change to a finding is saved here, so that the receipt's counts agree with the histories.
+fn Intake.save(
+  edit self,
+  edit state: State,
+  take key: FindingKey,
+  before: Finding?,
+  take after: Finding,
+  at: Moment,
+) {
+  claim history.extends(state.events, (old state).events)
+
+  for change in history.changes(before, after) {
+    if change is :opened(_) { @tally.opened += 1 }
+    if change is :returned(_) { @tally.returned += 1 }
+    if change is :closed { @tally.closed += 1 }
+    history.add(edit state.events, finding_id(key), Event { at, source: @source, change })
+  }
+
+  state.findings.put(key, after)
 }
 
 spec fn is_recorded(
@@ -210,52 +239,46 @@ spec fn is_recorded(
   now: Finding?,
   run: Unrated?,
   at: Moment,
-  reporters: [Scanner],
+  senders: [Scanner],
   seen: Sighting,
   policy: Policy,
 ) -> Bool {
   opaque
   now is some(found)
     and matching.follows_sighting(was, found, run, at, seen, risk.day * policy.return_days)
-    and matching.has_reporters(was, found, reporters)
+    and matching.has_reporters(was, found, senders)
     and found.closed_at == matching.closing_after_sighting(was, at, none)
 }
 
+// The finding once a scan has rated its flaw.
 fn sighted(
   before: Finding?,
   run: Unrated?,
   at: Moment,
-  reporters: [Scanner],
+  senders: [Scanner],
   seen: Sighting,
   policy: Policy,
 ) -> Finding {
-  claim result.last_seen >= at and is_recorded(before, result, run, at, reporters, seen, policy)
+  claim result.last_seen >= at and is_recorded(before, result, run, at, senders, seen, policy)
 
   period = policy.return_period()
   found = match before {
-    some(known) if run is some(since) and since.carries_age(known, at, period) =>
+    some(known) if unrated.returns_with_age(known, run, at, period) =>
       known.reopened().seen(at, seen, period)
     some(known) => known.seen(at, seen, period)
     none => Finding(at, seen)
   }
 
-  found.reported_by(reporters)
+  found.reported_by(senders)
 }
 
-fn record_sightings(
-  edit state: State,
-  at: Moment,
-  reporters: [Scanner],
-  scanned: MachineScan,
-  source: Source,
-  edit tally: Tally,
-) {
+fn Intake.record_rated(edit self, edit state: State, scanned: MachineScan, senders: [Scanner]) {
   proved require scanned.has_no_repeats()
   claim identical(state.coverage, (old state).coverage)
   claim history.extends(state.events, (old state).events)
   claim every key: FindingKey {
     if sees(scanned, key) {
-      state.findings.row(key) is some(found) and found.last_seen >= at
+      state.findings.row(key) is some(found) and found.last_seen >= @at
     } else {
       state.findings.row(key) == (old state).findings.row(key)
     }
@@ -264,57 +287,42 @@ fn record_sightings(
   claim every problem in scanned.problems {
     key: FindingKey = (scanned.name, problem.package, problem.vulnerability)
     (was, now) = ((old state).findings.row(key), state.findings.row(key))
-    is_recorded(was, now, state.unrated.row(key), at, reporters, problem.sighting, state.policy)
+    is_recorded(was, now, state.unrated.row(key), @at, senders, problem.sighting, state.policy)
   }
 
   for problem in scanned.problems {
     key: FindingKey = (scanned.name, problem.package, problem.vulnerability)
     before = state.findings.get(key)
-    after = sighted(before, state.unrated.get(key), at, reporters, problem.sighting, state.policy)
-    for change in history.changes(before, after) {
-      if change is :opened(_) { tally.opened += 1 }
-      if change is :returned(_) { tally.returned += 1 }
-      history.add(edit state.events, finding_id(key), Event { at, source, change })
-    }
-
-    state.findings.put(key, after)
-    tally.problems += 1
+    after = sighted(before, state.unrated.get(key), @at, senders, problem.sighting, state.policy)
+    @save(edit state, key, before, after, @at)
   }
 }
 
-// An unknown reopens a finding where a rating would have left it open with its old age.
-fn reopening(state: State, at: Moment, reporters: [Scanner], key: FindingKey) -> Finding? {
-  proved require not reporters.is_empty()
-  claim (result is not none) == matching.is_back(state, state.coverage, at, reporters, key)
-  claim result is none or matching.is_reopened(state.findings.row(key), result, reporters)
+// Returns the reopened finding, if a rating in the unknown's place would have left it open with its
+// old age.
+fn reopened_by_unknown(state: State, at: Moment, senders: [Scanner], key: FindingKey) -> Finding? {
+  proved require not senders.is_empty()
+  claim (result is not none) == matching.is_back(state, state.coverage, at, senders, key)
+  claim result is none or matching.is_reopened(state.findings.row(key), result, senders)
 
   known = try state.findings.get(key)
-  closed = try known.closed_at
-  (run, period) = (state.unrated.get(key), state.policy.return_period())
-  keeps_age = (closed <= at and at - closed <= period)
-    or (run is some(since) and since.carries_age(known, at, period))
-  if not keeps_age { return none }
+  if known.is_open() { return none }
+  run = state.unrated.get(key)
+  if not unrated.returns_with_age(known, run, at, state.policy.return_period()) { return none }
 
-  back = known.reopened().reported_by(reporters)
+  back = known.reopened().reported_by(senders)
   checked = coverage.find_last_checked(state.coverage, key, back.reporters) else at
   if checked > max(run?.last_seen else at, at) { none } else { back }
 }
 
-fn reopen_skipped(
-  edit state: State,
-  at: Moment,
-  reporters: [Scanner],
-  scanned: MachineScan,
-  source: Source,
-  edit tally: Tally,
-) {
-  proved require not reporters.is_empty()
+fn Intake.reopen_unrated(edit self, edit state: State, scanned: MachineScan, senders: [Scanner]) {
+  proved require not senders.is_empty()
   claim history.extends(state.events, (old state).events)
   claim every key: FindingKey {
     (was, now) = ((old state).findings.row(key), state.findings.row(key))
     if matching.skips(scanned, key)
-        and matching.is_back(old state, state.coverage, at, reporters, key) {
-      matching.is_reopened(was, now, reporters)
+        and matching.is_back(old state, state.coverage, @at, senders, key) {
+      matching.is_reopened(was, now, senders)
     } else {
       now == was
     }
@@ -325,59 +333,22 @@ fn reopen_skipped(
       (was, now) = ((old state).findings.row(other), state.findings.row(other))
       if other.0 == scanned.name
           and scanned.skipped[..done].has((other.1, other.2))
-          and matching.is_back(old state, state.coverage, at, reporters, other) {
-        matching.is_reopened(was, now, reporters)
+          and matching.is_back(old state, state.coverage, @at, senders, other) {
+        matching.is_reopened(was, now, senders)
       } else {
         now == was
       }
     }
 
     key: FindingKey = (scanned.name, package, vulnerability)
-    back = reopening(state, at, reporters, key) else continue
-    tally.returned += 1
-    change = Change.returned(Returned { kept_age: true })
-    history.add(edit state.events, finding_id(key), Event { at, source, change })
-    state.findings.put(key, back)
-  }
-}
-
-fn record_skipped(edit state: State, at: Moment, scanned: MachineScan) {
-  claim every key: FindingKey {
-    state.unrated_at(key) == unrated_after((old state).unrated_at(key), at, scanned, key)
-  }
-
-  claim every key: FindingKey {
-    key.0 == scanned.name or state.unrated.row(key) == (old state).unrated.row(key)
-  }
-
-  for (package, vulnerability) in scanned.skipped {
-    key: FindingKey = (scanned.name, package, vulnerability)
-    run = state.unrated.get(key) else Unrated(at)
-    state.unrated.put(key, run.seen(at, state.policy.return_period()))
-  }
-}
-
-// A run of unrated sightings ends with a later scan that covers the flaw's finding. One without a
-// finding has no age to keep, and there may be too many of those for a report to save them all.
-fn end_unrated(edit state: State, machine: MachineName) {
-  claim every key: FindingKey { state.unrated_at(key) == (old state).unrated_at(key) }
-  claim every key: FindingKey {
-    key.0 == machine or state.unrated.row(key) == (old state).unrated.row(key)
-  }
-
-  for key in state.unrated.all_with_key(it => it.listed_on, machine).keys() {
-    found = state.findings.get(key) else continue
-    run = state.unrated.get(key) else panic("an index has only stored rows")
-    if coverage.find_last_checked(state.coverage, key, found.reporters) is some(at)
-        and at > run.last_seen {
-      state.unrated.put(key, Unrated { ..run, ended_at: at })
-    }
+    back = reopened_by_unknown(state, @at, senders, key) else continue
+    @save(edit state, key, state.findings.get(key), back, @at)
   }
 }
 
 // This goes by the machine's newest scans, and not just this one. So what a late report opened is
 // closed again if a newer scan covers it and didn't see it.
-fn close_unseen(edit state: State, machine: MachineName, source: Source, edit tally: Tally) {
+fn Intake.close_unseen(edit self, edit state: State, machine: MachineName) {
   claim identical(state.coverage, (old state).coverage)
   claim history.extends(state.events, (old state).events)
   claim every key: FindingKey {
@@ -408,8 +379,6 @@ fn close_unseen(edit state: State, machine: MachineName, source: Source, edit ta
     checked = known.checked(at)
     if checked.is_open() { continue }
     if state.unrated_at(key) is some(seen) and at <= seen { continue }
-    tally.closed += 1
-    history.add(edit state.events, finding_id(key), Event { at, source, change: :closed })
-    state.findings.put(key, checked)
+    @save(edit state, key, known, checked, at)
   }
 }
