@@ -6,10 +6,9 @@ import ./access { Viewer }
 import ./findings { FindingView }
 import ./names { MachineName, Name, PackageName }
 import ./state { database, FindingKey, Machine, State }
-import ./updates { Counts, Group, Overdue, Plan, Update }
+import ./updates { Collector, Counts, Overdue, Page, Ranked, Ranking, Shortlist, Update }
 
-const max_listed = 50
-const max_machines_on_page = 250_000
+const page_limits = updates.Limits { max_listed: 50, max_machines: 250_000 }
 
 // One update may name a million machines, and there may be a million updates to rank.
 const large = http.Options { cpu: 30s, memory: 2 << 30, time_limit: 2m }
@@ -47,31 +46,70 @@ fn list(caller: SignedIn<Text>, request: Request, wanted: Wanted) -> OverdueList
   now = Clock.now()
   database.read(request, state => {
     viewer = access.viewer_for(caller)
-    (packages, next) = page_of(plan_for(state, viewer, wanted.owner, now, []), wanted)
-    plan = plan_for(state, viewer, wanted.owner, now, packages)
+
+    // Only the ranking can say which updates are on this page, so the page takes a second pass.
+    ranking = ranking_for(state, viewer, wanted.owner, now)
+    ranked = ranking.ranked()
+    remaining = ranked[min(wanted.from, ranked.size)..]
+    page = page_for(state, viewer, wanted.owner, now, remaining, wanted.limit)
+    shown = remaining[..page.updates.size]
     OverdueList {
       as_of: now,
-      overdue: plan.all,
-      updates: packages.map(package => {
-        update = plan.updates.get(package) else panic("both plans have the same findings")
-        update_view(state, update, now)
+      overdue: ranking.all,
+      updates: shown.map(entry => {
+        update = page.updates.get(entry.key) else panic("a page gives up only its last updates")
+        update_view(state, entry, update, now)
       }),
-      next,
+      next: if shown.size < remaining.size { wanted.from + shown.size } else { none },
       without_fix: UnfixableView {
-        counts: plan.without_fix.counts,
-        findings: listed(state, plan.without_fix, now),
+        counts: ranking.without_fix,
+        findings: listed(state, page.without_fix, now),
       },
     }
   })
 }
 
-// The packages whose updates are on the page, in order, and where the next page starts.
-fn page_of(plan: Plan, wanted: Wanted) -> (List<PackageName>, Int?) {
-  ranked = plan.ranked()
-  remaining = ranked[min(wanted.from, ranked.size)..]
-  size = updates.page_size(remaining, wanted.limit, max_machines_on_page)
-  next = if size < remaining.size { some(wanted.from + size) } else { none }
-  (remaining[..size].map(entry => entry.key), next)
+fn ranking_for(state: State, viewer: Viewer, owner: Name?, now: Moment) -> Ranking {
+  claim is_the_list(result.added, state, viewer, owner, now)
+
+  var ranking = Ranking()
+  collect(edit ranking, state, viewer, owner, now)
+  ranking
+}
+
+// The page that begins with the first of the `remaining` updates.
+fn page_for(
+  state: State,
+  viewer: Viewer,
+  owner: Name?,
+  now: Moment,
+  remaining: [Ranked],
+  limit: Size,
+) -> Page {
+  claim is_the_list(result.added, state, viewer, owner, now)
+  claim result.limits == page_limits
+  claim identical(result.wanted, Set.of(remaining.first_items(limit).map(entry => entry.key)))
+
+  var page = Page(remaining.first_items(limit).map(entry => entry.key), page_limits)
+  collect(edit page, state, viewer, owner, now)
+  page
+}
+
+spec fn times_in(collected: [Overdue], key: FindingKey) -> Int {
+  collected.count(late => late.key == key)
+}
+
+// Rule 6. These are the findings that belong in the list, each once and as it's stored.
+spec fn is_the_list(
+  collected: [Overdue],
+  state: State,
+  viewer: Viewer,
+  owner: Name?,
+  now: Moment,
+) -> Bool {
+  (every key: FindingKey {
+    times_in(collected, key) == if belongs_in_list(state, viewer, owner, now, key) { 1 } else { 0 }
+  }) and every late in collected { is_as_stored(state, now, late) }
 }
 
 // The finding is overdue, and is on a machine that the viewer may see and has asked about.
@@ -103,25 +141,13 @@ spec fn is_as_stored(state: State, now: Moment, late: Overdue) -> Bool {
     and late.deadline == state.standing(late.key, found, machine, now).deadline
 }
 
-fn plan_for(
-  state: State,
-  viewer: Viewer,
-  owner: Name?,
-  now: Moment,
-  detailed: [PackageName],
-) -> Plan {
-  claim result.max_listed == max_listed
-  claim every package: PackageName { result.detailed.has(package) == detailed.has(package) }
-  claim every key: FindingKey {
-    result.times_added(key) == if belongs_in_list(state, viewer, owner, now, key) { 1 } else { 0 }
-  }
+fn collect<T: Collector>(edit into: T, state: State, viewer: Viewer, owner: Name?, now: Moment) {
+  proved require into.collected().size == 0
+  claim is_the_list(into.collected(), state, viewer, owner, now)
 
-  claim every late in result.added { is_as_stored(state, now, late) }
-
-  var plan = Plan(max_listed, detailed)
   for row in state.machines.all() {
     invariant every key: FindingKey {
-      plan.times_added(key)
+      times_in(into.collected(), key)
         == if belongs_in_list(state, viewer, owner, now, key) and not _rest.rows_left().has(key.0) {
           1
         } else {
@@ -131,26 +157,30 @@ fn plan_for(
 
     machine = row.value()
     if not viewer.sees(machine) or (owner is not none and machine.owner != owner) { continue }
-    add_overdue(edit plan, state, row.key(), machine, now)
+    collect_on(edit into, state, row.key(), machine, now)
   }
-
-  plan
 }
 
-fn add_overdue(edit plan: Plan, state: State, name: MachineName, machine: Machine, now: Moment) {
+fn collect_on<T: Collector>(
+  edit into: T,
+  state: State,
+  name: MachineName,
+  machine: Machine,
+  now: Moment,
+) {
   proved require state.machines.row(name) == machine
-  proved require every late in plan.added { is_as_stored(state, now, late) }
-  claim every late in plan.added { is_as_stored(state, now, late) }
+  proved require every late in into.collected() { is_as_stored(state, now, late) }
+  claim every late in into.collected() { is_as_stored(state, now, late) }
   claim every key: FindingKey {
-    plan.times_added(key)
-      == (old plan).times_added(key)
+    times_in(into.collected(), key)
+      == times_in((old into).collected(), key)
         + if key.0 == name and is_overdue(state, machine, now, key) { 1 } else { 0 }
   }
 
   for row in state.findings.all_with_key(it => it.open_on, name) {
     invariant every key: FindingKey {
-      plan.times_added(key)
-        == (old plan).times_added(key)
+      times_in(into.collected(), key)
+        == times_in((old into).collected(), key)
           + if key.0 == name
               and is_overdue(state, machine, now, key)
               and not _rest.rows_left().has(key) {
@@ -164,7 +194,7 @@ fn add_overdue(edit plan: Plan, state: State, name: MachineName, machine: Machin
     prove key.0 == name and state.findings.row(key) == found
     stands = state.standing(key, found, machine, now)
     if stands.status is not :overdue { continue }
-    plan.add(Overdue {
+    into.add(Overdue {
       key,
       severity: found.latest.severity,
       deadline: stands.deadline,
@@ -173,24 +203,29 @@ fn add_overdue(edit plan: Plan, state: State, name: MachineName, machine: Machin
   }
 }
 
-fn update_view(state: State, update: Update, now: Moment) -> UpdateView {
+fn update_view(state: State, ranked: Ranked, update: Update, now: Moment) -> UpdateView {
   var machines_by_version = Map<Text, List<MachineName>>()
   for machine, version in update.update_to {
     machines_by_version.get_or_insert(version, []).push(machine)
   }
 
+  var targets = List<Target>()
+  for (update_to, machines) in take machines_by_version.into_list() {
+    targets.push(Target { update_to, machines })
+  }
+
   UpdateView {
-    package: update.package,
-    clears: update.clears.counts,
-    earliest_deadline: update.earliest_deadline,
-    versions: machines_by_version.map((update_to, machines) => Target { update_to, machines }),
+    package: ranked.key,
+    clears: ranked.value.clears,
+    earliest_deadline: ranked.value.earliest_deadline,
+    versions: targets,
     findings: listed(state, update.clears, now),
   }
 }
 
-fn listed(state: State, group: Group, now: Moment) -> List<FindingView> {
+fn listed(state: State, group: Shortlist, now: Moment) -> List<FindingView> {
   group.most_urgent.map(late => {
-    found = state.findings.get(late.key) else panic("a plan has only stored findings")
+    found = state.findings.get(late.key) else panic("a page has only stored findings")
     findings.view(state, late.key, found, state.machine_of(late.key), now)
   })
 }

@@ -1,3 +1,4 @@
+import ./days { on_day }
 import ./names { Vulnerability }
 
 fn late(
@@ -8,13 +9,20 @@ fn late(
   fixed_in: Version?,
 ) -> Overdue {
   key: FindingKey = (MachineName(machine), package, Vulnerability("CVE-{due_on_day}"))
-  Overdue { key, severity, deadline: Moment.epoch() + 24h * due_on_day, fixed_in }
+  Overdue { key, severity, deadline: on_day(due_on_day), fixed_in }
 }
 
-fn plan_of(findings: [Overdue], max_listed: Size) -> Plan {
-  var plan = Plan(max_listed, findings.map(found => found.key.1))
-  for found in findings { plan.add(found) }
-  plan
+fn ranking_of(findings: [Overdue]) -> Ranking {
+  var ranking = Ranking()
+  for found in findings { ranking.add(found) }
+  ranking
+}
+
+fn page_of(findings: [Overdue], limits: Limits, limit: Size = 50) -> Page {
+  wanted = ranking_of(findings).ranked().first_items(limit).map(entry => entry.key)
+  var page = Page(wanted, limits)
+  for found in findings { page.add(found) }
+  page
 }
 
 test "updates go by their worst findings, then by deadline, then by name" {
@@ -32,33 +40,40 @@ test "updates go by their worst findings, then by deadline, then by name" {
     late("a", "many-low", :critical, 6, none),
   ]
 
-  ranked = plan_of(findings, 10).ranked().map(entry => entry.key)
+  ranked = ranking_of(findings).ranked().map(entry => entry.key)
   expect ranked == ["two", "also-high", "older", "newer-a", "newer-b", "many-low"]
 }
 
 type Small = Int where 0 <= it < 3
 data Drawn { machine: Small, package: Small, severity: Severity, fix: Small? }
 
-test "each finding counts once, under the lowest update that clears it" (
-  drawn: List<Drawn>,
-  max_listed: Small,
-) {
+fn findings_of(drawn: [Drawn]) -> List<Overdue> {
   var findings = List<Overdue>()
   for number, item in drawn {
     fix = item.fix.map(minor => Version("1.{minor + 8}"))
     findings.push(late("m{item.machine}", "p{item.package}", item.severity, number, fix))
   }
 
-  plan = plan_of(findings.reversed(), max_listed)
-  ranked = plan.ranked().map(entry => plan.updates.get(entry.key) else panic("all are detailed"))
-  expect plan.all.total == findings.size
-  expect ranked.sum(update => update.clears.counts.total) + plan.without_fix.counts.total
+  findings
+}
+
+test "each finding counts once, under the lowest update that clears it" (
+  drawn: List<Drawn>,
+  max_listed: Small,
+) {
+  findings = findings_of(drawn)
+  ranking = ranking_of(findings.reversed())
+  page = page_of(findings.reversed(), Limits { max_listed, max_machines: 9 })
+  expect ranking.all.total == findings.size
+  expect ranking.ranked().sum(entry => entry.value.clears.total) + ranking.without_fix.total
     == findings.size
-  expect_group(plan.without_fix, findings.filter(found => found.fixed_in is none), max_listed)
-  for update in ranked {
-    fixable = findings.filter(found => found.key.1 == update.package and found.fixed_in is not none)
-    expect_group(update.clears, fixable, max_listed)
-    expect update.earliest_deadline == fixable[0].deadline
+  unfixed = findings.filter(found => found.fixed_in is none)
+  expect_group(ranking.without_fix, page.without_fix, unfixed, max_listed)
+  for package, summary in ranking.summaries {
+    update = page.updates.get(package) else panic("the page has room for them all")
+    fixable = findings.filter(found => found.key.1 == package and found.fixed_in is not none)
+    expect_group(summary.clears, update.clears, fixable, max_listed)
+    expect summary.earliest_deadline == fixable[0].deadline
     expect Set.of(update.update_to.keys()) == Set.of(fixable.map(found => found.key.0))
     for machine, target in update.update_to {
       minors = fixable
@@ -70,8 +85,8 @@ test "each finding counts once, under the lowest update that clears it" (
 }
 
 // `members` is in order of deadline.
-fn expect_group(group: Group, members: [Overdue], max_listed: Size) {
-  Counts { critical, high, medium, low, total } = group.counts
+fn expect_group(counts: Counts, group: Shortlist, members: [Overdue], max_listed: Size) {
+  Counts { critical, high, medium, low, total } = counts
   expect [low, medium, high, critical]
     == Severity.all.map(severity => members.count(found => found.severity == severity))
   expect total == members.size
@@ -91,8 +106,25 @@ test "a page ends before it names too many machines, but always has an update" {
     late("c", "ssl", :critical, 1, "2"),
   ]
 
-  ranked = plan_of(findings, 10).ranked()
-  expect ranked.map(entry => entry.value.machines) == [3, 2, 1]
-  expect [0, 4, 5, 6].map(max_machines => page_size(ranked, 50, max_machines)) == [1, 1, 2, 3]
-  expect page_size(ranked, 2, 6) == 2 and page_size([], 50, 6) == 0
+  pages =
+    [0, 4, 5, 6].map(max_machines => page_of(findings, Limits { max_listed: 10, max_machines }))
+  expect pages[3].updates.values().map(update => update.update_to.size) == [3, 2, 1]
+  expect pages.map(page => page.updates.size) == [1, 1, 2, 3]
+  expect page_of(findings, pages[3].limits, limit: 2).updates.size == 2
+  expect page_of([], pages[3].limits).updates.size == 0
+}
+
+test "a page has as many of the first updates as fit, in whatever order findings come" (
+  drawn: List<Drawn>,
+) {
+  findings = findings_of(drawn)
+  max_machines = each(0..=9)
+  var expected = List<PackageName>(), named = 0
+  for entry in ranking_of(findings).ranked() {
+    fixable = findings.filter(found => found.key.1 == entry.key and found.fixed_in is not none)
+    named += Set.of(fixable.map(found => found.key.0)).size
+    if expected.is_empty() or named <= max_machines { expected.push(entry.key) }
+  }
+
+  expect page_of(findings, Limits { max_listed: 1, max_machines }).updates.keys() == expected
 }
