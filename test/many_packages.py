@@ -3,15 +3,10 @@
 
 It starts in an empty folder, with the program in PROGRAM, a free port in PORT and its address in URL.
 """
-from server import ADMIN, call, describe, key, kill, report, start, stop
+from server import ADMIN, call, describe, flawed, key, kill, report, start, stop
 
 MACHINES = [f"host-{n}" for n in range(2000)]
 CLEAN = [{"name": f"libexample-pkg-{n:04}", "version": "1.0", "problems": []} for n in range(1500)]
-
-
-def flawed(package):
-    return [{"name": package, "version": "1.0", "problems": [{"id": "CVE-1", "severity": "critical"}]}]
-
 
 server = start()
 try:
@@ -20,13 +15,13 @@ try:
     for first in range(0, len(MACHINES), 125):
         report(system, 30, MACHINES[first : first + 125], CLEAN, all_packages=True)
 
-    assert report(libraries, 20, MACHINES, flawed("log4j-core"))["opened"] == 2000
+    assert report(libraries, 20, MACHINES, flawed("log4j-core", severity="critical"))["opened"] == 2000
     assert call(200, ann, "GET", "/overdue")["overdue"]["total"] == 2000
 
     kill(server)
     server = start()
     assert report(libraries, 10, MACHINES, [], all_packages=True)["closed"] == 2000
-    late = report(libraries, 35, MACHINES[:1], flawed("libexample-pkg-0001"))
+    late = report(libraries, 35, MACHINES[:1], flawed("libexample-pkg-0001", severity="critical"))
     assert (late["opened"], late["closed"]) == (1, 1), late
 
     # The scanner that listed all those packages can retire the machines too.

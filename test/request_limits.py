@@ -3,14 +3,9 @@
 
 It starts in an empty folder, with the program in PROGRAM, a free port in PORT and its address in URL.
 """
-from server import call, describe, in_days, key, kill, report, start, stop
+from server import call, describe, flawed, in_days, key, kill, report, start, stop
 
 MACHINES = [f"web-{n}" for n in range(200)]
-
-
-def flawed(package, flaws=1):
-    problems = [{"id": f"CVE-{n}", "severity": "high"} for n in range(flaws)]
-    return [{"name": package, "version": "1.0", "problems": problems}]
 
 
 def ask(status, owner, package):
@@ -23,7 +18,7 @@ try:
     scanner, ann, bob = key("nightly", "scanner"), key("ann", "owner"), key("bob", "owner")
     describe(MACHINES, "ann")
     describe(["db-1"], "bob")
-    report(scanner, 40, MACHINES, flawed("openssl", 100))
+    report(scanner, 40, MACHINES, flawed("openssl", [f"CVE-{n}" for n in range(100)]))
     report(scanner, 40, [MACHINES[0], "db-1"], flawed("curl"))
 
     pending, *others = [ask(201, ann, "openssl")["id"] for _ in range(20)]

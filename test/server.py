@@ -2,6 +2,7 @@
 import json
 import os
 import subprocess
+import time
 import urllib.error
 import urllib.request
 from concurrent.futures import ThreadPoolExecutor
@@ -9,6 +10,8 @@ from datetime import datetime, timedelta, timezone
 
 ADMIN = "a-long-token-for-the-admin"
 TODAY = datetime.now(timezone.utc)
+
+max_call_seconds = None
 
 
 def start(**more_settings):
@@ -23,21 +26,33 @@ def kill(server):
     server.wait()
 
 
-def stop(server):
+def stop(server, seconds=60):
     server.terminate()
-    assert server.wait(60) == 0, "the server didn't stop cleanly"
+    assert server.wait(seconds) == 0, "the server didn't stop cleanly"
+
+
+def limit_calls_to(seconds):
+    """From now on, each call has to take less than this."""
+    global max_call_seconds
+    max_call_seconds = seconds
+
+
+def encode(body):
+    return json.dumps(body, separators=(",", ":")).encode()
 
 
 def call(status, token, method, path, body=None):
-    """Returns the reply's body, which has to come with this status."""
+    """Returns the reply's body, which has to come with this status. A body of bytes is sent as it is."""
     headers = {"authorization": f"Bearer {token}", "content-type": "application/json"}
-    data = None if body is None else json.dumps(body, separators=(",", ":")).encode()
+    data = body if body is None or isinstance(body, bytes) else encode(body)
+    began = time.monotonic()
     try:
         reply = urllib.request.urlopen(urllib.request.Request(os.environ["URL"] + path, data, headers, method=method))
     except urllib.error.HTTPError as refusal:
         reply = refusal
-    answer = json.load(reply)
+    answer, seconds = json.load(reply), time.monotonic() - began
     assert reply.status == status, (path, reply.status, str(answer)[:500])
+    assert max_call_seconds is None or seconds < max_call_seconds, (path, seconds)
     return answer
 
 
@@ -49,16 +64,26 @@ def key(name, role):
     return call(201, ADMIN, "POST", "/keys", {"name": name, "role": role})["token"]
 
 
-def describe(machines, owner):
-    description = {"owner": owner, "exposure": "internet"}
+def describe(machines, owner, exposure="internet"):
+    description = {"owner": owner, "exposure": exposure}
     with ThreadPoolExecutor(16) as pool:
         list(pool.map(lambda name: call(200, ADMIN, "PUT", f"/machines/{name}", description), machines))
 
 
+def flawed(package, flaws=("CVE-1",), severity="high"):
+    """Returns a list of one package, which has these flaws and no fix for them."""
+    problems = [{"id": flaw, "severity": severity} for flaw in flaws]
+    return [{"name": package, "version": "1.0", "problems": problems}]
+
+
+def report_body(days_ago, machines, packages, all_packages=False):
+    scanned = [{"name": name, "all_packages": all_packages, "packages": packages} for name in machines]
+    return encode({"scanned_at": in_days(-days_ago), "machines": scanned})
+
+
 def report(scanner, days_ago, machines, packages, all_packages=False):
     """Reports the same packages on each machine, and returns the receipt's counts."""
-    scanned = [{"name": name, "all_packages": all_packages, "packages": packages} for name in machines]
-    return call(201, scanner, "POST", "/reports", {"scanned_at": in_days(-days_ago), "machines": scanned})["counts"]
+    return call(201, scanner, "POST", "/reports", report_body(days_ago, machines, packages, all_packages))["counts"]
 
 
 def overdue_updates(reader, query):
