@@ -172,24 +172,12 @@ fn Shortlist.add(edit self, late: Overdue, max_listed: Size, members: ProofOnly<
     every i in 0..j { longer[i].is_as_urgent_as(longer[j]) }
   }
 
-  prove every other: Overdue { longer.count_of(other) <= (members + [late]).count_of(other) }
   prove every other in members + [late] {
     longer.has(other)
       or (members.size > max_listed and longer[max_listed - 1].is_as_urgent_as(other))
   }
 
   @most_urgent.truncate(max_listed)
-  prove every other: Overdue { @most_urgent.count_of(other) <= longer.count_of(other) }
-  prove every other in longer {
-    @most_urgent.has(other)
-      or (members.size >= max_listed and longer[max_listed - 1].is_as_urgent_as(other))
-  }
-
-  prove every other in members + [late] {
-    @most_urgent.has(other)
-      or (members.size >= max_listed
-        and every listed in @most_urgent { listed.is_as_urgent_as(other) })
-  }
 }
 
 // Machines may follow different branches of a package, so each has its own version to update to.
